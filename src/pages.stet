@@ -1,0 +1,88 @@
+// Fixed-size pages, and the pointers that find and verify them. An *image* is all of a file's
+// bytes.
+import crc
+
+// This is the usual size of a disk's block, so a torn write of one page can't harm another.
+pub const page_size = 4096
+
+// The headers are pages 0 and 1.
+pub const header_pages = 2
+
+pub const pointer_size = 16
+
+// A page's checksum is kept in its pointer and not in the page itself. So a page that's whole but
+// stale, because a write was lost or went to the wrong place, fails just as a damaged one does.
+pub data Pointer {
+  page: u32,
+  used: Used,     // the rest of the page is padding
+  checksum: u64,  // of the whole page
+}
+
+pub type Used = Int where 0 <= it <= page_size
+
+pub fn checksum(bytes: [u8]) -> u64 { crc.crc64(0, bytes) }
+
+// Returns none if the image ends before the page does.
+pub fn page_at(image: [u8], page: u32) -> [u8]? {
+  start = Int(page) * page_size
+  image.slice(start, start + page_size)
+}
+
+pub fn padded(contents: [u8]) -> List<u8> {
+  require contents.size <= page_size
+  claim result.size == page_size and result[..contents.size] == contents
+
+  var page = copy contents
+  page.grow_to(page_size, 0)
+  page
+}
+
+// The pointer's page is all there, and matches its checksum.
+pub spec fn passes(image: [u8], pointer: Pointer) -> Bool {
+  pointer.page >= header_pages
+    and (pointer.page + 1) * page_size <= image.size
+    and crc.crc64_of(0, image[pointer.page * page_size..(pointer.page + 1) * page_size])
+      == pointer.checksum
+}
+
+// Returns the page's contents without its padding, or none if it's damaged.
+pub fn fetch(image: [u8], pointer: Pointer) -> [u8]? {
+  claim (result is not none) == passes(image, pointer)
+  claim if result is some(contents) {
+    contents == image[pointer.page * page_size..pointer.page * page_size + pointer.used]
+  }
+
+  if pointer.page < header_pages { return none }
+  page = try page_at(image, pointer.page)
+  if checksum(page) != pointer.checksum { return none }
+  page[..pointer.used]
+}
+
+pub proof fn a_changed_byte_is_caught(image: [u8], pointer: Pointer, at: Int, byte: u8) {
+  require passes(image, pointer)
+  require pointer.page * page_size <= at < (pointer.page + 1) * page_size and image[at] != byte
+  claim not passes(image.with_item_at(at, byte), pointer)
+
+  start = pointer.page * page_size
+  page = image[start..start + page_size]
+  crc.crc64_shows_change(0, page, at - start, byte)
+  prove image.with_item_at(at, byte)[start..start + page_size]
+    == page.with_item_at(at - start, byte)
+}
+
+pub fn Pointer.encode(self) -> List<u8> {
+  claim result.size == pointer_size and decode_pointer(result) == self
+
+  var bytes = List<u8>()
+  bytes.put_le32(@page)
+  bytes.put_le32(u32(@used))
+  bytes.put_le64(@checksum)
+  bytes
+}
+
+pub fn decode_pointer(bytes: [u8]) -> Pointer? {
+  require bytes.size == pointer_size
+
+  used = try Used.of(Int(bytes.load_le32(4)))
+  Pointer { page: bytes.load_le32(0), used, checksum: bytes.load_le64(8) }
+}
