@@ -1,0 +1,37 @@
+// The pages that an edit will write, each in space that nothing else uses.
+import ./pages { Pointer, header_pages, page_size }
+
+pub data Write { page: u32, bytes: List<u8> } where bytes.size == page_size
+
+pub type Shadow {
+  pub readonly reserved: Set<u32>,
+  pub readonly writes: List<Write> = [],
+  next_page: u32 = header_pages,
+}
+  claim @next_page >= header_pages
+  // No write lands on a header, a reserved page or another write.
+  claim every write in @writes {
+    header_pages <= write.page < @next_page and not @reserved.has(write.page)
+  }
+  claim every i in 1..@writes.size { @writes[i - 1].page < @writes[i].page }
+
+pub fn Shadow.new(take reserved: Set<u32>) -> Shadow {
+  claim result.reserved == old reserved and result.writes.is_empty()
+
+  Shadow { reserved }
+}
+
+// Takes the lowest free page, so that the file grows only when it has no unused space.
+pub fn Shadow.add(edit self, contents: [u8]) -> Pointer {
+  require contents.size <= page_size
+  claim identical(@reserved, old @reserved)
+
+  var page = @next_page
+  while @reserved.has(page) { page += 1 }
+  @next_page = page + 1
+
+  bytes = pages.padded(contents)
+  pointer = Pointer { page, used: contents.size, checksum: pages.checksum(bytes) }
+  @writes.push(Write { page, bytes })
+  pointer
+}
