@@ -1,0 +1,88 @@
+// Decides which generation to open. It only reads: a file needs no repair after a crash.
+import ./header { Header, Slot }
+import ./page_table { Table }
+import ./pages
+
+// What one readable header leads to. `damaged_page` is the first page that doesn't verify.
+pub data Generation { slot: Slot, header: Header, table: Table, damaged_page: u32? }
+
+// `other` is none if its header is half-written or damaged.
+pub data Recovered { current: Generation, other: Generation? }
+
+pub data NothingVerifies { a: Generation?, b: Generation? }
+
+pub fn Generation.number(self) -> u64 { @header.generation }
+
+pub fn Generation.is_intact(self) -> Bool { @damaged_page is none }
+
+// Returns none if the slot's header can't be read.
+pub fn examine(image: [u8], slot: Slot) -> Generation? {
+  claim (result is none) == (header.read(image, slot) is none)
+  claim if result is some(found) {
+    found.slot == slot
+      and header.read(image, slot) == found.header
+      and found.table == page_table.read(image, found.header.table)
+  }
+
+  claim if result is some(found) {
+    found.is_intact()
+      == (found.table.is_complete
+        and every entry in found.table.entries { pages.passes(image, entry) })
+  }
+
+  found = try header.read(image, slot)
+  table = page_table.read(image, found.table)
+  Generation { slot, header: found, table, damaged_page: first_damaged_page(image, table) }
+}
+
+fn first_damaged_page(image: [u8], table: Table) -> u32? {
+  if not table.is_complete { return table.chain[table.chain.size - 1].page }
+  table.entries.first_where(entry => pages.fetch(image, entry) is none)?.page
+}
+
+pub fn recover(image: [u8]) -> Recovered fails NothingVerifies {
+  // What's opened verifies.
+  claim if succeeds {
+    result.current.is_intact()
+      and examine(image, result.current.slot) == result.current
+      and examine(image, result.current.slot.other()) == result.other
+  }
+
+  // If any generation verifies, the file opens, at that generation or a newer one.
+  claim every slot: Slot {
+    if examine(image, slot) is some(found) and found.is_intact() {
+      succeeds and result.current.number() >= found.number()
+    }
+  }
+
+  // A newer generation is never passed over in silence, and a sound file raises no alarm.
+  claim if succeeds {
+    result.fell_back() == any slot: Slot {
+      header.read(image, slot) is not some(found) or found.generation > result.current.number()
+    }
+  }
+
+  a = examine(image, :a)
+  b = examine(image, :b)
+  if a is some(current) and is_preferred(current, b) { return Recovered { current, other: b } }
+  if b is some(current) and current.is_intact() { return Recovered { current, other: a } }
+  fail NothingVerifies { a, b }
+}
+
+fn is_preferred(candidate: Generation, rival: Generation?) -> Bool {
+  if not candidate.is_intact() { return false }
+  other = rival else return true
+  not other.is_intact() or candidate.number() >= other.number()
+}
+
+// An unreadable header counts, since there's no telling whether it was the newer one.
+pub fn Recovered.fell_back(self) -> Bool {
+  other = @other else return true
+  other.number() > @current.number()
+}
+
+// Returns what each of the current generation's data pages holds. `image` has to be the one that
+// was recovered.
+pub fn Recovered.data_pages(self, image: [u8]) -> List<[u8]> {
+  @current.table.entries.map(entry => pages.fetch(image, entry) else panic("the page has verified"))
+}
