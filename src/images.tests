@@ -1,6 +1,12 @@
 // Helpers for tests that work on a file's image in memory.
+import random
 import ./pages { page_size }
 import ./shadow { Write }
+
+pub fn noise(size: Int, seed: Int) -> List<u8> {
+  var rng = random.new(seed)
+  List.filled_by(size, _ => u8(rng.below(256)))
+}
 
 pub fn apply(edit image: List<u8>, writes: [Write]) {
   for write in writes {

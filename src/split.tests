@@ -1,9 +1,4 @@
-import random
-
-fn noise(size: Int, seed: Int) -> List<u8> {
-  var rng = random.new(seed)
-  List.filled_by(size, _ => u8(rng.below(256)))
-}
+import ./images { noise }
 
 fn resplit(before: [u8], layout: [Piece], after: [u8]) -> List<Piece> {
   split(layout.map(piece => before[piece.start..piece.end]), after)

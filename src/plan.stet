@@ -1,0 +1,114 @@
+// Works out all that a commit will write, before anything is written.
+import ./header { Header, Slot }
+import ./page_table
+import ./pages { Pointer, header_pages, page_size }
+import ./recovery { Generation, Recovered }
+import ./shadow { Shadow, Write }
+import ./split
+
+pub data Plan {
+  used_pages: Int,      // neither header reaches a page from here on
+  writes: List<Write>,  // the changed pages and the new table
+  slot: Slot,
+  header: Header,
+}
+
+pub data NoHigherGeneration {}
+
+spec fn leads_to(generation: Generation, page: Int) -> Bool {
+  (any link in generation.table.chain { link.page == page })
+    or (any entry in generation.table.entries { entry.page == page })
+}
+
+// A damaged generation counts too, as far as its table can be read.
+pub spec fn is_reached(recovered: Recovered, page: Int) -> Bool {
+  leads_to(recovered.current, page) or (recovered.other is some(other) and leads_to(other, page))
+}
+
+fn reached_pages(recovered: Recovered) -> Set<u32> {
+  claim every page: u32 { result.has(page) == is_reached(recovered, page) }
+
+  var reached = Set<u32>()
+  add_pages(edit reached, recovered.current)
+  if recovered.other is some(other) { add_pages(edit reached, other) }
+  reached
+}
+
+fn add_pages(edit reached: Set<u32>, generation: Generation) {
+  claim every page: u32 {
+    reached.has(page) == ((old reached).has(page) or leads_to(generation, page))
+  }
+
+  for link in generation.table.chain { reached.add(link.page) }
+  for entry in generation.table.entries { reached.add(entry.page) }
+}
+
+// Plans the commit that makes `contents` the next generation. `recovered` comes from `image`.
+pub fn next_generation(image: [u8], recovered: Recovered, contents: [u8]) -> Plan
+    fails NoHigherGeneration {
+  claim if succeeds {
+    result.slot != recovered.current.slot
+      and result.header.generation > recovered.current.number()
+      and (if recovered.other is some(other) { result.header.generation > other.number() })
+  }
+
+  claim if succeeds {
+    every write in result.writes {
+      write.page >= header_pages and not is_reached(recovered, write.page)
+    }
+  }
+
+  claim if succeeds {
+    result.used_pages >= header_pages and every page: u32 {
+      if is_reached(recovered, page) { page < result.used_pages }
+    }
+  }
+
+  highest = max(recovered.current.number(), recovered.other?.number() else 0)
+  generation = highest.checked_add(1) else fail NoHigherGeneration {}
+
+  reached = reached_pages(recovered)
+  var used_pages = header_pages
+  for page in reached { used_pages = max(used_pages, Int(page) + 1) }
+
+  var shadow = Shadow.new(reached)
+  table =
+    lay_out(edit shadow, recovered.current.table.entries, recovered.data_pages(image), contents)
+  Plan {
+    used_pages,
+    writes: shadow.writes,
+    slot: recovered.current.slot.other(),
+    header: Header { generation, table },
+  }
+}
+
+// Adds the pages that have changed and a new table, and returns the pointer to the table.
+fn lay_out(
+  edit shadow: Shadow,
+  old_entries: [Pointer],
+  old_pages: [[u8]],
+  contents: [u8],
+) -> Pointer {
+  claim identical(shadow.reserved, old shadow.reserved)
+
+  var entries = List<Pointer>()
+  for piece in split.split(old_pages, contents) {
+    entries.push(match piece.kept {
+      some(index) => old_entries[index]
+      none => shadow.add(contents[piece.start..piece.end])
+    })
+  }
+
+  page_table.write(edit shadow, entries)
+}
+
+// Returns a new file's image. Both headers are written, as generations 1 and 0 of the same table,
+// so that a header that can't be read always means damage.
+pub fn first_image(contents: [u8]) -> List<u8> {
+  var shadow = Shadow.new(Set())
+  table = lay_out(edit shadow, [], [], contents)
+  var image =
+    concat([Header { generation: 1, table }.encode(), Header { generation: 0, table }.encode()])
+  for write in shadow.writes { image.extend(write.bytes) }
+  image
+}
