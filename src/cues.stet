@@ -1,7 +1,7 @@
 // The cue stack and the edits to it. This module knows nothing about pages or files.
 import bytes { Bytes }
 
-type Thousandths = Decimal(3)
+pub type Thousandths = Decimal(3)
 
 // A number has a fraction so that a cue can go between two others, as 1.5 does.
 pub type Number = Thousandths where it >= 0, "can't be negative"

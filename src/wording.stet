@@ -1,0 +1,36 @@
+// What the operator reads.
+import ./cues { Cue }
+import ./header { Slot }
+import ./recovery { Generation, NothingVerifies, Recovered }
+
+pub fn number(value: cues.Number) -> Text { value.text().without_trailing_zeros() }
+
+// For example, "cue 1.5  fade 3s  1=100 2=50".
+pub fn cue_line(cue: Cue) -> Text {
+  levels = cue.levels.keys().sorted().map(channel => "{channel}={cue.level(channel)}")
+  look = if levels.is_empty() { "blackout" } else { levels.join(" ") }
+  "cue {number(cue.number)}  fade {cue.fade.text().without_trailing_zeros()}s  {look}"
+}
+
+fn condition(slot: Slot, found: Generation?) -> Text {
+  generation = found else return "header {slot.letter} is half-written or damaged"
+  subject = "generation {generation.number()} (header {slot.letter})"
+  match generation.damaged_page {
+    some(page) => "{subject} is damaged at page {page}"
+    none => "{subject} passes"
+  }
+}
+
+pub fn fallback(recovered: Recovered) -> Text {
+  cause = condition(recovered.current.slot.other(), recovered.other)
+  loss = if recovered.other is none { "may be" } else { "is" }
+  "{cause}; falling back to generation {recovered.current.number()}, so the latest edit {loss} missing"
+}
+
+pub fn nothing_verifies(failure: NothingVerifies) -> Text {
+  if failure.a is none and failure.b is none {
+    return "it isn't a cue file, or both of its headers are damaged"
+  }
+
+  "neither generation passes: {condition(:a, failure.a)}, and {condition(:b, failure.b)}"
+}
