@@ -2,7 +2,9 @@
 import cli
 import io
 import system
-import ./cues { Stack }
+import ./cues { Number, Seconds, Stack }
+import ./levels { Assignments }
+import ./plan
 import ./recovery
 import ./store { Snapshot }
 import ./wording
@@ -11,10 +13,19 @@ import ./wording
 data Options { file: cli.File, command: Command }
 
 type Command =
-  | init  // create a file with no cues
-  | list  // print the cues in playing order
+  | init                                              // create a file with no cues
+  | add(number: Number, levels: Assignments, Timing)  // add a cue, with levels such as 12=75
+  // change a cue's fade or some of its levels
+  | change(number: Number, levels: Assignments, Timing)
+  | delete(number: Number)  // delete a cue
+  | list                    // print the cues in playing order
+
+data Timing {
+  fade: Seconds?,  // the fade time, which is 0 for a new cue unless it's given
+}
 
 Options is cli.Cli { file as "FILE", command as "COMMAND" }
+Timing is cli.Cli { fade as "--fade SECONDS" }
 
 // A wrong command line exits with 2.
 const exit_failed: u8 = 1
@@ -40,6 +51,14 @@ fn init(path: Path) {
   Console.print("created an empty cue stack")
 }
 
+fn edit_cue<E>(path: Path, number: Number, done: Str, apply: fn(edit Stack) fails E) {
+  editor = store.open_to_edit(path)
+  var stack = stack_in(editor.snapshot)
+  apply(edit stack)
+  generation = editor.commit(stack.encode())
+  Console.print("{done} cue {wording.number(number)} (generation {generation})")
+}
+
 fn list(path: Path) {
   for cue in stack_in(store.read(path)).cues { Console.print(wording.cue_line(cue)) }
 }
@@ -47,6 +66,13 @@ fn list(path: Path) {
 fn run(path: Path, command: Command) -> u8 {
   match command {
     :init => init(path)
+    :add(number, given, timing) => edit_cue(path, number, "added", (edit stack) => {
+      stack.add(number, timing.fade else 0, levels.by_channel(given))
+    })
+    :change(number, given, timing) => edit_cue(path, number, "changed", (edit stack) => {
+      stack.change(number, timing.fade, levels.by_channel(given))
+    })
+    :delete(number) => edit_cue(path, number, "deleted", (edit stack) => stack.delete(number))
     :list => list(path)
   }
 
@@ -59,6 +85,9 @@ fn main() -> u8 {
   run(options.file.path(), options.command) catch e {
     match e {
       io.Error(error) => stop(exit_failed, error.unquoted())
+      cues.Refusal(refusal) => stop(exit_failed, wording.refusal(refusal))
+      store.CommitFailure(failure) => stop(exit_failed, wording.commit_failure(failure))
+      plan.NoHigherGeneration(_) => stop(exit_failed, "the file has run out of generation numbers")
       recovery.NothingVerifies(damage) =>
         stop(exit_unusable, "{refusing}: {wording.nothing_verifies(damage)}")
       NotCues(_) => stop(exit_unusable, "{refusing}: its pages verify, but don't hold a cue stack")

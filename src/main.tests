@@ -13,6 +13,20 @@ fn stopped(exit_code: Int, message: Str) -> CommandResult {
   CommandResult { exit_code, stderr: "cues: {message}\n" }
 }
 
+// Cue 1 is in generation 2 (header B), and cue 2 joins it in generation 3 (header A).
+fn with_show(scene: fn()) {
+  with_tool(() => {
+    for command in ["init", "add 1 --fade 3 1=100", "add 2 2=50"] {
+      expect run_command("show {command}").exit_code == 0
+    }
+
+    scene()
+  })
+}
+
+const first_cue = "cue 1  fade 3s  1=100\n"
+const both_cues = "cue 1  fade 3s  1=100\ncue 2  fade 0s  2=50\n"
+
 fn show_bytes() -> List<u8> { read_file_bytes("show") else panic("the show exists") }
 
 fn damage(page: u32) {
@@ -63,5 +77,62 @@ test "a file of another kind is refused" with scenarios {
     write_file("show", plan.first_image("the script"))
     expect run_command("show list")
       == stopped(4, "refusing to open show: its pages verify, but don't hold a cue stack")
+  })
+}
+
+test "cues are added, changed, deleted and listed" with scenarios {
+  with_show(() => {
+    expect run_command("show list") == printed(both_cues)
+    expect run_command("show add 1.50 10=5 9=80 --fade 0.25")
+      == printed("added cue 1.5 (generation 4)\n")
+    expect run_command("show change 1 1=0") == printed("changed cue 1 (generation 5)\n")
+    expect run_command("show delete 2") == printed("deleted cue 2 (generation 6)\n")
+    expect run_command("show list")
+      == printed("cue 1  fade 3s  blackout\ncue 1.5  fade 0.25s  9=80 10=5\n")
+  })
+}
+
+test "a refused edit writes nothing" with scenarios {
+  with_show(() => {
+    before = show_bytes()
+    expect run_command("show add 1.0") == stopped(1, "there's already a cue 1")
+    expect run_command("show change 3 1=1") == stopped(1, "there's no cue 3")
+    expect run_command("show delete 3") == stopped(1, "there's no cue 3")
+    for wrong in ["x", "-1", "3.0001", "3 --fade -1", "3 1=101", "3 0=1", "3 1", "3 1=5 1=6"] {
+      expect run_command("show add {wrong}").exit_code == 2
+    }
+
+    expect show_bytes() == before
+    expect run_command("other add 1") == stopped(1, "other: no such file or folder")
+    expect read_file("other") is none
+  })
+}
+
+test "whatever fails, an edit is complete or absent, and stays once it's confirmed" with scenarios {
+  command = each("add 1.5 7=70", "change 1 --fade 9 2=20", "delete 1")
+  with_show(() => check_all_or_nothing("show {command}", reads: ["show list"]))
+}
+
+test "a damaged newest generation falls back, and the next edit replaces it" with scenarios {
+  with_show(() => {
+    damage(6)
+    warning = "cues: warning: generation 3 (header A) is damaged at page 6; falling back to generation 2, so the latest edit is missing\n"
+    expect run_command("show list") == CommandResult { stdout: first_cue, stderr: warning }
+    expect run_command("show add 2 2=50")
+      == CommandResult { stdout: "added cue 2 (generation 4)\n", stderr: warning }
+    expect run_command("show list") == printed(both_cues)
+  })
+}
+
+test "if neither generation passes, the file is refused and left alone" with scenarios {
+  with_show(() => {
+    damage(5)
+    damage(6)
+    before = show_bytes()
+    expect run_command(each("show list", "show add 3")) == stopped(
+      4,
+      "refusing to open show: neither generation passes: generation 3 (header A) is damaged at page 6, and generation 2 (header B) is damaged at page 5",
+    )
+    expect show_bytes() == before
   })
 }

@@ -1,7 +1,10 @@
 // The storage engine's file. It holds one string of bytes, whose meaning is the caller's business.
 import io
+import ./header { Slot }
+import ./pages { page_size }
 import ./plan
 import ./recovery { Recovered }
+import ./shadow { Write }
 
 // The file as it was at one moment. Opening verifies every page, so all of them are in memory.
 pub type Snapshot { image: List<u8>, pub readonly recovered: Recovered }
@@ -22,4 +25,63 @@ fn snapshot_of(file: io.File) -> Snapshot {
   image = file.read_all()
   recovered = recovery.recover(image)
   Snapshot { image, recovered }
+}
+
+// The right to make one commit. It holds the file's lock, so its snapshot stays current.
+pub type Editor { path: Path, file: io.File, pub readonly snapshot: Snapshot }
+
+pub type CommitFailure =
+  | not_saved(io.Error)
+  | unconfirmed(io.Error)  // the new header may or may not have been saved
+
+pub fn open_to_edit(path: Path) -> Editor {
+  file = io.open_to_write(path, create: false)
+  file.lock()
+  snapshot = snapshot_of(file)
+  Editor { path, file, snapshot }
+}
+
+// Makes `contents` the next generation, and returns its number once it's on the disk.
+pub fn Editor.commit(take self, contents: [u8]) -> u64 {
+  next = plan.next_generation(@snapshot.image, @snapshot.recovered, contents)
+  {
+    @prepare(next.used_pages)
+    write_durably(@file, next.writes)
+  } catch e {
+    fail CommitFailure.not_saved(e)
+  }
+
+  // This is the commit. Until the header is whole, nothing leads to the pages above.
+  write_durably(@file, [Write { page: next.slot.page, bytes: next.header.encode() }]) catch e {
+    @restore_header(next.slot) catch _ { fail CommitFailure.unconfirmed(e) }
+    fail CommitFailure.not_saved(e)
+  }
+
+  next.header.generation
+}
+
+fn Editor.prepare(self, used_pages: Int) {
+  // A run that was killed may have left its header, or the file's name, in memory only. The disk
+  // would then still have the header before it, which reaches pages that look free.
+  @file.sync()
+  io.sync_parent(@path)
+
+  // This gives back unused space. It also drops any blocks that a failed sync added, which some
+  // file systems never save however often they're written again.
+  if @snapshot.image.size > used_pages * page_size { @file.resize(used_pages * page_size) }
+}
+
+// A header whose sync failed still reads back, though the disk may never get it. The next run would
+// take it for current, and overwrite the only good one.
+fn Editor.restore_header(self, slot: Slot) {
+  // After a failed sync, the first handle refuses every write. It still holds the lock.
+  file = io.open_to_write(@path, create: false)
+  if not file.stat().is_same_file(@file.stat()) { fail file.error(:changed) }
+  bytes = pages.page_at(@snapshot.image, slot.page) else panic("the headers come before the table")
+  write_durably(file, [Write { page: slot.page, bytes }])
+}
+
+fn write_durably(file: io.File, writes: [Write]) {
+  for write in writes { file.write_at(Int(write.page) * page_size, write.bytes) }
+  file.sync()
 }

@@ -2,6 +2,7 @@
 import ./cues { Cue }
 import ./header { Slot }
 import ./recovery { Generation, NothingVerifies, Recovered }
+import ./store { CommitFailure }
 
 pub fn number(value: cues.Number) -> Text { value.text().without_trailing_zeros() }
 
@@ -10,6 +11,20 @@ pub fn cue_line(cue: Cue) -> Text {
   levels = cue.levels.keys().sorted().map(channel => "{channel}={cue.level(channel)}")
   look = if levels.is_empty() { "blackout" } else { levels.join(" ") }
   "cue {number(cue.number)}  fade {cue.fade.text().without_trailing_zeros()}s  {look}"
+}
+
+pub fn refusal(reason: cues.Refusal) -> Text {
+  match reason {
+    :taken(cue) => "there's already a cue {number(cue)}"
+    :missing(cue) => "there's no cue {number(cue)}"
+  }
+}
+
+pub fn commit_failure(failure: CommitFailure) -> Text {
+  match failure {
+    :not_saved(error) => "the edit wasn't saved: {error.unquoted()}"
+    :unconfirmed(error) => "the edit may or may not have been saved: {error.unquoted()}"
+  }
 }
 
 fn condition(slot: Slot, found: Generation?) -> Text {
