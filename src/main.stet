@@ -19,6 +19,7 @@ type Command =
   | change(number: Number, levels: Assignments, Timing)
   | delete(number: Number)  // delete a cue
   | list                    // print the cues in playing order
+  | verify                  // check every page of both generations
 
 data Timing {
   fade: Seconds?,  // the fade time, which is 0 for a new cue unless it's given
@@ -29,6 +30,7 @@ Timing is cli.Cli { fade as "--fade SECONDS" }
 
 // A wrong command line exits with 2.
 const exit_failed: u8 = 1
+const exit_damaged: u8 = 3
 const exit_unusable: u8 = 4
 
 // The pages verify, but they don't hold a cue stack that this program can read.
@@ -63,6 +65,13 @@ fn list(path: Path) {
   for cue in stack_in(store.read(path)).cues { Console.print(wording.cue_line(cue)) }
 }
 
+fn verify(path: Path) -> u8 {
+  snapshot = store.read(path)
+  cue_count = stack_in(snapshot).cues.size
+  for line in wording.verification(snapshot.recovered, cue_count) { Console.print(line) }
+  if snapshot.recovered.is_sound() { 0 } else { exit_damaged }
+}
+
 fn run(path: Path, command: Command) -> u8 {
   match command {
     :init => init(path)
@@ -74,6 +83,7 @@ fn run(path: Path, command: Command) -> u8 {
     })
     :delete(number) => edit_cue(path, number, "deleted", (edit stack) => stack.delete(number))
     :list => list(path)
+    :verify => return verify(path)
   }
 
   0

@@ -129,10 +129,43 @@ test "if neither generation passes, the file is refused and left alone" with sce
     damage(5)
     damage(6)
     before = show_bytes()
-    expect run_command(each("show list", "show add 3")) == stopped(
+    expect run_command(each("show list", "show verify", "show add 3")) == stopped(
       4,
       "refusing to open show: neither generation passes: generation 3 (header A) is damaged at page 6, and generation 2 (header B) is damaged at page 5",
     )
     expect show_bytes() == before
+  })
+}
+
+test "verify reports on both generations, even when list has nothing to warn of" with scenarios {
+  with_show(() => {
+    current = "current: generation 3 (header A) passes, with 2 cues\n"
+    expect run_command("show verify")
+      == printed("{current}other:   generation 2 (header B) passes\n")
+
+    damage(4)
+    expect run_command("show list") == printed(both_cues)
+    expect run_command("show verify") == CommandResult {
+      exit_code: 3,
+      stdout: "{current}other:   generation 2 (header B) is damaged at page 4\n",
+    }
+  })
+}
+
+test "a changed byte never shows wrong cues, and verify finds it" (position: u16, mask: u8)
+    with scenarios {
+  with_show(() => {
+    var image = show_bytes()
+    at = Int(position) * 7 % image.size
+    image[at] ^= max(mask, 1)
+    write_file("show", image)
+
+    // Generation 3 has header 0 and pages 6 and 7. Pages 2 and 3 are free.
+    page = at / 4096
+    listing = run_command("show list")
+    expect listing.exit_code == 0
+    expect listing.stdout == if page is 0 | 6 | 7 { first_cue } else { both_cues }
+    expect listing.stderr.contains("falling back") == (page is 0 | 1 | 6 | 7)
+    expect run_command("show verify").exit_code == if page is 2 | 3 { 0 } else { 3 }
   })
 }

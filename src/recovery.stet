@@ -81,6 +81,9 @@ pub fn Recovered.fell_back(self) -> Bool {
   other.number() > @current.number()
 }
 
+// Both generations verify, so there's one to fall back on.
+pub fn Recovered.is_sound(self) -> Bool { @other is some(other) and other.is_intact() }
+
 // Returns what each of the current generation's data pages holds. `image` has to be the one that
 // was recovered.
 pub fn Recovered.data_pages(self, image: [u8]) -> List<[u8]> {

@@ -42,6 +42,14 @@ pub fn fallback(recovered: Recovered) -> Text {
   "{cause}; falling back to generation {recovered.current.number()}, so the latest edit {loss} missing"
 }
 
+pub fn verification(recovered: Recovered, cue_count: Int) -> List<Text> {
+  current = recovered.current
+  [
+    "current: {condition(current.slot, current)}, with {cue_count.with_noun("cue", "cues")}",
+    "other:   {condition(current.slot.other(), recovered.other)}",
+  ]
+}
+
 pub fn nothing_verifies(failure: NothingVerifies) -> Text {
   if failure.a is none and failure.b is none {
     return "it isn't a cue file, or both of its headers are damaged"
