@@ -169,3 +169,9 @@ test "a changed byte never shows wrong cues, and verify finds it" (position: u16
     expect run_command("show verify").exit_code == if page is 2 | 3 { 0 } else { 3 }
   })
 }
+
+test "a folder is called a folder" with scenarios {
+  with_tool(() => {
+    expect run_command(". list") == stopped(1, ".: it's a folder")
+  })
+}

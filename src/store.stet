@@ -21,7 +21,11 @@ pub fn read(path: Path) -> Snapshot {
 }
 
 fn snapshot_of(file: io.File) -> Snapshot {
-  if file.stat().kind is not :file { fail file.error(:not_file) }
+  kind = file.stat().kind
+  if kind is not :file {
+    fail file.error(if kind is :folder { :is_folder } else { :not_file })
+  }
+
   image = file.read_all()
   recovered = recovery.recover(image)
   Snapshot { image, recovered }
