@@ -44,6 +44,8 @@ fn stop(exit_code: u8, message: Str) -> u8 {
 
 // Every command gets its cues here, so none can miss the warning.
 fn stack_in(snapshot: Snapshot) -> Stack {
+  claim (say called) == snapshot.recovered.fell_back()
+
   if snapshot.recovered.fell_back() { say("warning: {wording.fallback(snapshot.recovered)}") }
   cues.decode(snapshot.contents()) else fail NotCues {}
 }
@@ -54,6 +56,9 @@ fn init(path: Path) {
 }
 
 fn edit_cue<E>(path: Path, number: Number, done: Str, apply: fn(edit Stack) fails E) {
+  // An edit is confirmed only once it's on the disk.
+  claim before Console.print(_) { store.Editor.commit returned _ } except [apply]
+
   editor = store.open_to_edit(path)
   var stack = stack_in(editor.snapshot)
   apply(edit stack)

@@ -1,7 +1,7 @@
 // The storage engine's file. It holds one string of bytes, whose meaning is the caller's business.
 import io
 import ./header { Slot }
-import ./pages { page_size }
+import ./pages { header_pages, page_size }
 import ./plan
 import ./recovery { Recovered }
 import ./shadow { Write }
@@ -45,8 +45,47 @@ pub fn open_to_edit(path: Path) -> Editor {
   Editor { path, file, snapshot }
 }
 
+// The header that isn't current, or a page that neither header reaches.
+spec fn may_overwrite(recovered: Recovered, page: Int) -> Bool {
+  if page < header_pages {
+    page != recovered.current.slot.page
+  } else {
+    not plan.is_reached(recovered, page)
+  }
+}
+
 // Makes `contents` the next generation, and returns its number once it's on the disk.
 pub fn Editor.commit(take self, contents: [u8]) -> u64 {
+  spec recovered = (old @snapshot).recovered
+  claim never uses files except [
+    files.read,
+    write_durably,
+    io.File.resize,
+    io.File.sync,
+    io.sync_parent,
+    io.open_to_write,
+  ]
+  claim before write_durably(_, writes) {
+    every write in writes { may_overwrite(recovered, write.page) }
+  }
+
+  claim before io.File.resize(_, size) {
+    size >= header_pages * page_size and every page: u32 {
+      if plan.is_reached(recovered, page) { (page + 1) * page_size <= size }
+    }
+  }
+
+  // The pages are on the disk before the header is written, and the header is before this returns.
+  claim before write_header(_, _, _) {
+    any plan.next_generation(_, _, _) returned next { write_durably(_, next.writes) returned _ }
+  }
+
+  claim if succeeds {
+    any plan.next_generation(_, _, _) returned next {
+      write_header(_, next.slot, next.header.encode()) returned _
+    }
+  }
+
   next = plan.next_generation(@snapshot.image, @snapshot.recovered, contents)
   {
     @prepare(next.used_pages)
@@ -56,7 +95,7 @@ pub fn Editor.commit(take self, contents: [u8]) -> u64 {
   }
 
   // This is the commit. Until the header is whole, nothing leads to the pages above.
-  write_durably(@file, [Write { page: next.slot.page, bytes: next.header.encode() }]) catch e {
+  write_header(@file, next.slot, next.header.encode()) catch e {
     @restore_header(next.slot) catch _ { fail CommitFailure.unconfirmed(e) }
     fail CommitFailure.not_saved(e)
   }
@@ -82,10 +121,32 @@ fn Editor.restore_header(self, slot: Slot) {
   file = io.open_to_write(@path, create: false)
   if not file.stat().is_same_file(@file.stat()) { fail file.error(:changed) }
   bytes = pages.page_at(@snapshot.image, slot.page) else panic("the headers come before the table")
+  write_header(file, slot, bytes)
+}
+
+fn write_header(file: io.File, slot: Slot, bytes: [u8]) {
+  claim if succeeds {
+    write_durably(_, [Write { page: slot.page, bytes }]) returned _
+  }
+
   write_durably(file, [Write { page: slot.page, bytes }])
 }
 
 fn write_durably(file: io.File, writes: [Write]) {
+  claim never uses files except [io.File.write_at, io.File.sync]
+  claim before io.File.write_at(_, at, bytes) {
+    not io.File.sync called
+      and io.File.write_at.calls.size < writes.size
+      and at == writes[io.File.write_at.calls.size].page * page_size
+      and bytes == writes[io.File.write_at.calls.size].bytes
+  }
+
+  claim if succeeds {
+    io.File.write_at.calls.size == writes.size
+      and io.File.write_at never failed
+      and io.File.sync returned _
+  }
+
   for write in writes { file.write_at(Int(write.page) * page_size, write.bytes) }
   file.sync()
 }
