@@ -1,6 +1,7 @@
 // These tests run the real main on a simulated machine.
 import server/scenarios {
-  CommandResult, check_all_or_nothing, read_file, read_file_bytes, run_command, write_file,
+  CommandResult, check_all_or_nothing, check_concurrent, power_loss, read_file, read_file_bytes,
+  run_command, set_disk_fault, write_file,
 }
 import ./images
 import ./plan
@@ -173,5 +174,61 @@ test "a changed byte never shows wrong cues, and verify finds it" (position: u16
 test "a folder is called a folder" with scenarios {
   with_tool(() => {
     expect run_command(". list") == stopped(1, ".: it's a folder")
+  })
+}
+
+table Concurrent | arguments: Str {
+  add            | "show add 3 3=30"
+  change         | "show change 1 4=40"
+  delete         | "show delete 1"
+  list           | "show list"
+  verify         | "show verify"
+}
+
+test "two commands at once act as if one ran after the other" (
+  first: Concurrent,
+  second: Concurrent,
+) with scenarios {
+  with_show(() => check_concurrent(first.arguments, second.arguments, reads: ["show list"]))
+}
+
+fn wide_look(level: Int) -> Text { List.filled_by(2000, i => "{i + 1}={level}").join(" ") }
+
+test "an edit of several pages, into reused space, is complete or absent too" with scenarios {
+  set_time_limit(120s)
+  with_show(() => {
+    for command in [
+      "add 3 {wide_look(10)}",
+      "change 3 {wide_look(20)}",
+      "change 3 {wide_look(30)}",
+    ] {
+      expect run_command("show {command}").exit_code == 0
+    }
+
+    check_all_or_nothing("show change 3 {wide_look(40)}", reads: ["show list"])
+  })
+}
+
+test "an edit that replaces a damaged generation is complete or absent too" with scenarios {
+  with_show(() => {
+    damage(each(0, 6, 7))
+    check_all_or_nothing("show add 5", reads: ["show list"])
+  })
+}
+
+// An edit syncs the file and its folder, then its pages, and then its header.
+test "a failed sync is reported, and the file is still usable" with scenarios {
+  good_syncs = each(0..4)
+  with_show(() => {
+    set_disk_fault(:error_after(good_syncs))
+    failed = run_command("show add 3")
+    set_disk_fault(:ok)
+    expect failed.exit_code == 1 and failed.stdout == ""
+    expect failed.stderr.contains(if good_syncs < 3 { "wasn't saved" } else { "may or may not" })
+    expect run_command("show list") == printed(both_cues)
+
+    expect run_command("show add 4").exit_code == 0
+    power_loss()
+    expect run_command("show list") == printed("{both_cues}cue 4  fade 0s  blackout\n")
   })
 }
