@@ -22,6 +22,28 @@ expect_exit 0 "$PROGRAM" show init
 expect_exit 0 "$PROGRAM" show list
 diff /dev/null out
 
+# Twenty edits at once all take effect.
+for number in $(seq 1 20); do
+  "$PROGRAM" show add "$number" > /dev/null &
+done
+wait
+expect_exit 0 "$PROGRAM" show verify
+expect_text out 'generation 21 (header A) passes, with 20 cues'
+
+# Overwrites a byte of a header's generation number.
+damage_header() {
+  printf X | dd of=show bs=1 seek=$(($1 * 4096 + 16)) conv=notrunc 2> /dev/null
+}
+
+damage_header 0
+expect_exit 3 "$PROGRAM" show verify
+expect_text err 'falling back to generation 20'
+expect_text out 'with 19 cues'
+
+damage_header 1
+expect_exit 4 "$PROGRAM" show list
+expect_text err 'refusing to open'
+
 expect_exit 1 "$PROGRAM" missing list
 expect_text err 'no such file or folder'
 
