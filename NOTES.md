@@ -17,3 +17,19 @@
    its generation is higher than either header's.
 6. My cues stay in order, one to a number, and an edit changes only what I named.
 7. Two commands at once act as if one ran after the other.
+
+## Other rules
+- Only `init` creates a file, and it never replaces one. A new file has generations 1 and 0, both empty.
+- `add` refuses a number that's taken, and `change` and `delete` refuse one that isn't there. Naming
+  a channel twice in one command is refused too. A refused edit writes nothing.
+- A `change` that alters nothing still commits a generation.
+- Opening never repairs. A fallback's warning repeats until the next edit replaces the bad header.
+- An unreadable header always brings a warning, since it may have been the newer one. Damage to just
+  the older generation's pages doesn't, and only `verify` reports it.
+- If both headers pass with the same generation, A is current.
+- If the newest generation's pages pass but don't hold a cue stack, the file is refused, with no fallback.
+- A command waits for the file's lock for as long as another's edit takes.
+- If writing or syncing the new header fails, the old one is put back. If that fails too, the message
+  says that the edit may or may not have been saved, and `list` tells which.
+- An unchanged page is rewritten only near an edit, to keep pages half full. The first data page
+  holds the count of cues, so `add` and `delete` rewrite it too.
