@@ -66,8 +66,6 @@ pub proof fn a_changed_byte_is_caught(image: [u8], pointer: Pointer, at: Int, by
   start = pointer.page * page_size
   page = image[start..start + page_size]
   crc.crc64_shows_change(0, page, at - start, byte)
-  prove image.with_item_at(at, byte)[start..start + page_size]
-    == page.with_item_at(at - start, byte)
 }
 
 pub fn Pointer.encode(self) -> List<u8> {

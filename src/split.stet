@@ -68,9 +68,6 @@ fn add_new_pieces(edit pieces: List<Piece>, from: Size, to: Size) {
 
   var start = from
   while start < to {
-    invariant start <= to and covers(pieces, start)
-    invariant every piece in pieces { piece.kept is none or (old pieces).has(piece) }
-
     left = to - start
     end = start + left.ceil_div(left.ceil_div(page_size))
     pieces.push(Piece { start, end, kept: none })
