@@ -32,4 +32,5 @@
 - If writing or syncing the new header fails, the old one is put back. If that fails too, the message
   says that the edit may or may not have been saved, and `list` tells which.
 - An unchanged page is rewritten only near an edit, to keep pages half full. The first data page
-  holds the count of cues, so `add` and `delete` rewrite it too.
+  holds the count of cues, so `add` and `delete` rewrite it too. On the rare edit that changes that
+  count's length in bytes, every page before the edit is rewritten.
