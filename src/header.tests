@@ -22,3 +22,10 @@ test "a change to any byte of a header is noticed" {
 }
 
 test "a blank page isn't a header" { expect decode(pages.padded([])) is none }
+
+test "a header of another version is ignored, though it matches its checksum" {
+  var page = newer.encode()
+  page[15] = '2'
+  page.store_le64(0, pages.checksum(page[8..]))
+  expect decode(page) is none
+}

@@ -3,6 +3,7 @@ import server/scenarios {
   CommandResult, check_all_or_nothing, check_concurrent, power_loss, read_file, read_file_bytes,
   run_command, set_disk_fault, write_file,
 }
+import sim
 import ./images
 import ./plan
 
@@ -230,5 +231,27 @@ test "a failed sync is reported, and the file is still usable" with scenarios {
     expect run_command("show add 4").exit_code == 0
     power_loss()
     expect run_command("show list") == printed("{both_cues}cue 4  fade 0s  blackout\n")
+  })
+}
+
+// Until its header's sync has ended, an edit may still be taken back.
+test "a reader never sees an edit that then fails" with scenarios {
+  set_time_limit(120s)
+  with_show(() => {
+    reader = each("show list", "show verify")
+    before = run_command(reader)
+    operation = each(1..=30)
+    set_disk_fault(:error_after(3))
+    (failed, seen) = sim.pause_at_file_operation(
+      operation,
+      500ms,
+      () => run_command("show add 3"),
+      _ => run_command(reader),
+    )
+
+    set_disk_fault(:ok)
+    expect failed.exit_code == 1 and run_command(reader) == before
+    if seen is some(result) { expect result == before }
+    if operation == 30 { expect seen is none }  // So no operation was left out.
   })
 }

@@ -21,3 +21,6 @@ test "a pointer can't use more than a page" {
   bytes.store_le32(4, page_size + 1)
   expect decode_pointer(bytes) is none
 }
+
+// This is the standard check value. Any other checksum would refuse every file that's been saved.
+test "the checksum is CRC-64/XZ" { expect checksum("123456789") == 0x995d_c9bb_df19_39fa }

@@ -50,3 +50,29 @@ test "a header that a killed run never synced is saved before its predecessor's 
   Disk.restart(each(0..8))
   expect read("show").recovered.is_sound()
 }
+
+// A commit syncs the file and its folder, then its pages, and then its header.
+const syncs_before_pages = 2
+const syncs_before_header = 3
+
+test "pages that a failed sync added to the file aren't built on" {
+  create("show", "one")
+  Disk.syncs_before_failure = syncs_before_pages
+  expect open_to_edit("show").commit("two") fails CommitFailure.not_saved(_)
+  Disk.syncs_before_failure = none
+
+  expect save("three")
+  Disk.restart(each(0..4))
+  expect read("show").contents() == "three".bytes
+}
+
+test "the old header isn't put back into another file that has taken the name" {
+  create("show", "one")
+  editor = open_to_edit("show")
+  io.rename("show", "moved")
+  io.save("show", noise(3 * page_size, 1))
+
+  Disk.syncs_before_failure = syncs_before_header
+  expect editor.commit("two") fails CommitFailure.unconfirmed(_)
+  expect io.read("show") == noise(3 * page_size, 1)
+}
