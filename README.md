@@ -78,3 +78,14 @@ src/store.stet is the engine's interface, and stores any bytes. src/cues.stet is
   pages. test/kill.py sends the built program 400 real kills, and reads the file for itself.
 - That commands which run at once take turns.
 - That an edit writes only the pages near it, and that free pages are reused.
+
+## Limits
+A kill or a power cut never loses a confirmed edit on a disk that works. But after a sync has failed,
+the system may go on showing bytes that the disk never got, and a later command can't tell. So after
+a disk error, copy the show to a sound disk. Otherwise there are two ways to lose edits, each of
+which ends in a warning or a refusal.
+- **Both generations can be lost** if a header never reaches the disk, and a power cut then garbles
+  the next edit's header. A header is left like that if its sync fails and putting the old one back
+  fails or is killed, or if an edit is killed before that sync and the next edit's first sync fails.
+- **Later edits can be lost** if the file was once cut short, which leaves a gap when it grows again.
+  That takes a failed sync as the gap is first filled, and then a power cut.

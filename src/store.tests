@@ -34,16 +34,19 @@ test "power cuts in a row, which leave garbage in torn pages, lose nothing confi
   }
 }
 
-test "a header that a killed run never synced is saved before its predecessor's pages are reused" {
-  create("show", "one")
-  expect save("two")
-
-  // This is all that a commit does, but for the last sync.
+// This is all that a commit does, but for the last sync.
+fn save_and_be_killed(contents: [u8]) {
   killed = read("show")
-  next = plan.next_generation(killed.image, killed.recovered, "three")
+  next = plan.next_generation(killed.image, killed.recovered, contents)
   file = io.open_to_write("show")
   write_durably(file, next.writes)
   file.write_at(Int(next.slot.page) * page_size, next.header.encode())
+}
+
+test "a header that a killed run never synced is saved before its predecessor's pages are reused" {
+  create("show", "one")
+  expect save("two")
+  save_and_be_killed("three")
 
   Disk.power_loss_after = each(0..6)
   _ = save("four")
@@ -75,4 +78,86 @@ test "the old header isn't put back into another file that has taken the name" {
   Disk.syncs_before_failure = syncs_before_header
   expect editor.commit("two") fails CommitFailure.unconfirmed(_)
   expect io.read("show") == noise(3 * page_size, 1)
+}
+
+type Fault = no_fault | disk_error(Changes) | power_cut(Changes)
+data Attempt { kept: Amount, added: Amount, fault: Fault, seed: u16 }
+
+// The power stays on after a disk error, so the next commit reads what the disk may never have got.
+test "disk errors and power cuts in any order lose nothing confirmed" (attempts: List<Attempt>) {
+  Disk.garbles_torn_writes = true
+  var saved = noise(9000, 0)
+  create("show", saved)
+  for index, attempt in attempts.first_items(8) {
+    edited = concat([saved.first_items(attempt.kept), noise(attempt.added, index + 1)])
+    editor = open_to_edit("show")
+    match attempt.fault {
+      :no_fault => {}
+      :disk_error(changes) => Disk.failing_changes = [changes]
+      :power_cut(changes) => Disk.power_loss_after = changes
+    }
+
+    is_confirmed = (editor.commit(edited) > 0) catch _ { false }
+    Disk.failing_changes = []
+    if attempt.fault is :power_cut(_) { Disk.restart(attempt.seed) }
+
+    found = read("show").contents()
+    match attempt.fault {
+      :no_fault => expect is_confirmed and found == edited
+      :disk_error(_) => expect found == if is_confirmed { edited } else { saved }
+      :power_cut(_) => expect found == edited or (not is_confirmed and found == saved)
+    }
+
+    saved = found
+  }
+
+  Disk.restart(0)
+  expect read("show").contents() == saved
+}
+
+test "a read error stops the command, and isn't taken for damage" {
+  create("show", "one")
+  expect save("two")
+  Disk.read_at_yielding.answer_next(:failed(:other))
+  expect read("show") fails io.Error { reason: :other, .. }
+  expect read("show").contents() == "two".bytes
+}
+
+fn outcome() -> Text {
+  found = read("show") catch recovery.NothingVerifies(_) { return "refused" }
+  contents = found.contents().utf8_lossy()
+  if found.recovered.fell_back() { "{contents}, fell back" } else { contents }
+}
+
+// The next two tests are README.md's limits. An edit is lost in each, but never in silence.
+test "if a header never reached the disk and the next is garbled, the file is refused" {
+  create("show", "one")
+  expect save("two") and save("three")
+  save_and_be_killed("never on the disk")
+  Disk.failing_syncs = 1
+  expect not save("four")
+
+  expect save("five")
+  Disk.restart(0)
+  expect outcome() == "five"
+
+  // This stands for a power cut that garbled that commit's header.
+  var image = io.read("show")
+  images.damage(edit image, read("show").recovered.current.slot.page)
+  io.save("show", image)
+  expect outcome() == "refused"
+}
+
+test "if the gap in a file that was cut short never reached the disk, opening falls back" {
+  create("show", "one")
+  expect save("two") and save("three")
+  io.save("show", io.read("show")[..6 * page_size])
+
+  // These need more than the two free pages, so they use the gap at page 6.
+  Disk.syncs_before_failure = syncs_before_pages
+  expect not save(noise(3 * page_size, 4))
+  Disk.syncs_before_failure = none
+  expect save(noise(3 * page_size, 5))
+  Disk.restart(0)
+  expect outcome() == "two, fell back"
 }
