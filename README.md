@@ -39,6 +39,11 @@ one of those spoils both. Keep a backup too.
 | 2 | The command line is wrong |
 | 3 | `verify` found damage, but one generation passes |
 | 4 | Neither generation passes, or it isn't a cue file |
+| 101 | Standard output couldn't be written, as on a full device, or the program met a bug |
+| 102 | Memory ran out |
+| 141 | Standard output was a pipe that had been closed |
+
+An edit is saved before it's confirmed, so after 101, 102 or 141 it may be there. `list` tells.
 
 ## The file
 Pages are 4,096 bytes, numbers are little-endian, and the checksum is CRC-64/XZ.

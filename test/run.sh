@@ -30,6 +30,17 @@ wait
 expect_exit 0 "$PROGRAM" show verify
 expect_text out 'generation 21 (header A) passes, with 20 cues'
 
+# An edit is saved even if its confirmation can't be printed.
+if [ -w /dev/full ]; then
+  to_full_device() { "$@" > /dev/full; }
+  expect_exit 0 "$PROGRAM" unheard init
+  expect_exit 101 to_full_device "$PROGRAM" unheard add 1
+  expect_text err "couldn't write its standard output"
+  expect_exit 101 to_full_device "$PROGRAM" unheard list
+  expect_exit 0 "$PROGRAM" unheard list
+  expect_text out 'cue 1 '
+fi
+
 # Overwrites a byte of a header's generation number.
 damage_header() {
   printf X | dd of=show bs=1 seek=$(($1 * 4096 + 16)) conv=notrunc 2> /dev/null
