@@ -30,24 +30,79 @@ pub fn write(edit shadow: Shadow, entries: [Pointer]) -> Pointer {
   next
 }
 
+// The pointer that's at this position in a page's contents.
+spec fn pointer_at(contents: [u8], index: Int) -> Pointer? {
+  if index < 0 or (index + 1) * pointer_size > contents.size { return none }
+  pages.decode_pointer(contents[index * pointer_size..(index + 1) * pointer_size])
+}
+
+// The page passes its checksum, and holds one or more pointers and nothing else.
+spec fn is_table_page(image: [u8], link: Pointer) -> Bool {
+  pages.passes(image, link)
+    and link.used > 0
+    and link.used % pointer_size == 0
+    and every i in 0..link.used / pointer_size {
+      pointer_at(pages.contents_at(image, link), i) is not none
+    }
+}
+
+spec fn next_link(image: [u8], link: Pointer) -> Pointer? {
+  next = pointer_at(pages.contents_at(image, link), 0)
+  if not is_table_page(image, link) or next == end_of_chain { none } else { next }
+}
+
+spec fn entries_at(image: [u8], link: Pointer) -> List<Pointer> {
+  if not is_table_page(image, link) { return [] }
+  range_list(1, link.used / pointer_size).map(i => {
+    pointer_at(pages.contents_at(image, link), i) else end_of_chain
+  })
+}
+
 // Returns none if the page is damaged.
 pub fn read_page(image: [u8], pointer: Pointer) -> TablePage? {
-  claim if result is not none { pages.passes(image, pointer) }
+  claim (result is not none) == is_table_page(image, pointer)
+  claim if result is some(page) {
+    page.next == next_link(image, pointer) and page.entries == entries_at(image, pointer)
+  }
 
   contents = try pages.fetch(image, pointer)
   if contents.is_empty() or contents.size % pointer_size != 0 { return none }
 
   var entries = List<Pointer>()
   for at in pointer_size..contents.size by pointer_size {
+    invariant at == (entries.size + 1) * pointer_size
+    invariant every i, entry in entries { pointer_at(contents, i + 1) == entry }
+
+    prove pointer_at(contents, entries.size + 1)
+      == pages.decode_pointer(contents[at..at + pointer_size])
     entries.push(try pages.decode_pointer(contents[at..at + pointer_size]))
   }
 
+  prove pointer_at(contents, 0) == pages.decode_pointer(contents[..pointer_size])
   next = try pages.decode_pointer(contents[..pointer_size])
   TablePage { next: if next == end_of_chain { none } else { next }, entries }
 }
 
+// Each page leads to the next, and none comes twice.
+spec fn is_chain(image: [u8], chain: [Pointer]) -> Bool {
+  (every i in 1..chain.size { next_link(image, chain[i - 1]) == chain[i] })
+    and chain.all_distinct(link => link)
+}
+
+// The table is the chain from `first`, up to its end, a damaged page or a loop. It has those pages'
+// entries in order, and no others.
+pub spec fn is_table_at(image: [u8], first: Pointer, table: Table) -> Bool {
+  last = table.chain[table.chain.size - 1]
+  table.chain[0] == first
+    and is_chain(image, table.chain)
+    and (if next_link(image, last) is some(next) { table.chain.has(next) })
+    and table.is_complete == (is_table_page(image, last) and next_link(image, last) is none)
+    and table.entries == table.chain.flat_map(link => entries_at(image, link))
+}
+
 pub fn read(image: [u8], first: Pointer) -> Table {
   claim result.chain[0] == first
+  claim is_table_at(image, first, result)
 
   // Nothing that the table reaches is left out, even if it's damaged further on.
   claim every link in result.chain {
@@ -64,6 +119,8 @@ pub fn read(image: [u8], first: Pointer) -> Table {
   var chain: List<Pointer> = [first], entries = List<Pointer>(), link = first
   loop {
     invariant chain.first() == first and chain.last() == link
+    invariant is_chain(image, chain)
+    invariant entries == chain[..chain.size - 1].flat_map(done => entries_at(image, done))
     invariant every done in chain[..chain.size - 1] {
       pages.passes(image, done)
         and read_page(image, done) is some(seen)

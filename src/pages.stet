@@ -45,12 +45,16 @@ pub spec fn passes(image: [u8], pointer: Pointer) -> Bool {
       == pointer.checksum
 }
 
+// What the pointer's page holds, without its padding.
+pub spec fn contents_at(image: [u8], pointer: Pointer) -> [u8] {
+  start = pointer.page * page_size
+  if start + page_size <= image.size { image[start..start + pointer.used] } else { [] }
+}
+
 // Returns the page's contents without its padding, or none if it's damaged.
 pub fn fetch(image: [u8], pointer: Pointer) -> [u8]? {
   claim (result is not none) == passes(image, pointer)
-  claim if result is some(contents) {
-    contents == image[pointer.page * page_size..pointer.page * page_size + pointer.used]
-  }
+  claim if result is some(contents) { contents == contents_at(image, pointer) }
 
   if pointer.page < header_pages { return none }
   page = try page_at(image, pointer.page)
