@@ -1,7 +1,7 @@
 // The page table, which lists a generation's data pages in order. It's a chain of pages. Each holds
 // a pointer to the next, or zeros if it's the last, and then its entries.
 import ./pages { Pointer, page_size, pointer_size }
-import ./shadow { Shadow }
+import ./shadow { Shadow, are_written }
 
 const entries_per_page = page_size / pointer_size - 1
 const end_of_chain = Pointer { page: 0, used: 0, checksum: 0 }
@@ -12,22 +12,73 @@ pub data TablePage { next: Pointer?, entries: List<Pointer> }
 pub data Table { chain: List<Pointer>, entries: List<Pointer>, is_complete: Bool }
   where chain.size > 0
 
+// The chain from `link` is whole, and lists just these entries, with every page full but the last.
+pub spec fn lists(image: [u8], link: Pointer, entries: [Pointer]) -> Bool {
+  decreases entries.size
+
+  if not is_table_page(image, link) { return false }
+  if entries.size <= entries_per_page {
+    return entries_at(image, link) == entries and next_link(image, link) is none
+  }
+
+  entries_at(image, link) == entries[..entries_per_page]
+    and next_link(image, link) is some(next)
+    and lists(image, next, entries[entries_per_page..])
+}
+
 // Returns the pointer to the table's first page.
 pub fn write(edit shadow: Shadow, entries: [Pointer]) -> Pointer {
   claim identical(shadow.reserved, old shadow.reserved)
+  claim every image: List<u8> {
+    if are_written(image, shadow.writes) {
+      lists(image, result, entries) and are_written(image, old shadow.writes)
+    }
+  }
 
   // A page holds the checksum of the next one, so the chain is built from its end.
+  page_count = max(entries.size.ceil_div(entries_per_page), 1)
   var next = end_of_chain
-  for index in reverse 0..max(entries.size.ceil_div(entries_per_page), 1) {
-    var contents = next.encode()
-    for entry in entries[index * entries_per_page..].first_items(entries_per_page) {
-      contents.extend(entry.encode())
+  for index in reverse 0..page_count {
+    invariant if index == page_count { next == end_of_chain }
+    invariant every image: List<u8> {
+      if are_written(image, shadow.writes) {
+        are_written(image, old shadow.writes)
+          and if index < page_count { lists(image, next, entries[index * entries_per_page..]) }
+      }
     }
 
-    next = shadow.add(contents)
+    next = write_page(
+      edit shadow,
+      next,
+      entries[index * entries_per_page..].first_items(entries_per_page),
+    )
   }
 
   next
+}
+
+fn write_page(edit shadow: Shadow, next: Pointer, entries: [Pointer]) -> Pointer {
+  require entries.size <= entries_per_page
+  claim identical(shadow.reserved, old shadow.reserved)
+  claim every image: List<u8> {
+    if are_written(image, shadow.writes) {
+      are_written(image, old shadow.writes)
+        and is_table_page(image, result)
+        and entries_at(image, result) == entries
+        and next_link(image, result) == if next == end_of_chain { none } else { some(next) }
+    }
+  }
+
+  var contents = next.encode()
+  for done, entry in entries {
+    invariant contents.size == (done + 1) * pointer_size
+    invariant pointer_at(contents, 0) == next
+    invariant every i in 1..=done { pointer_at(contents, i) == entries[i - 1] }
+
+    contents.extend(entry.encode())
+  }
+
+  shadow.add(contents)
 }
 
 // The pointer that's at this position in a page's contents.
@@ -138,4 +189,30 @@ pub fn read(image: [u8], first: Pointer) -> Table {
   }
 
   Table { chain, entries, is_complete: false }
+}
+
+// A table that `write` made reads back whole, with the entries that it was given.
+pub proof fn reads_back(image: [u8], first: Pointer, entries: [Pointer], table: Table) {
+  require lists(image, first, entries) and is_table_at(image, first, table)
+  claim table.is_complete and table.entries == entries
+
+  rest_reads_back(image, table, 0, entries)
+}
+
+proof fn rest_reads_back(image: [u8], table: Table, at: Int, entries: [Pointer]) {
+  require 0 <= at < table.chain.size
+  require lists(image, table.chain[at], entries) and is_table_at(image, table.chain[0], table)
+  decreases entries.size
+  claim table.is_complete
+  claim table.chain[at..].flat_map(link => entries_at(image, link)) == entries
+
+  flat_map_join([table.chain[at]], table.chain[at + 1..], link => entries_at(image, link))
+  if next_link(image, table.chain[at]) is some(next) {
+    if at + 1 < table.chain.size {
+      rest_reads_back(image, table, at + 1, entries[entries_per_page..])
+    } else if table.chain.find(next) is some(earlier) {
+      // It can't have looped, since there's less left to list at each page.
+      rest_reads_back(image, table, earlier, entries[entries_per_page..])
+    }
+  }
 }

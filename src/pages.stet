@@ -28,6 +28,11 @@ pub fn page_at(image: [u8], page: u32) -> [u8]? {
   image.slice(start, start + page_size)
 }
 
+// The page is all there, and has just these bytes.
+pub spec fn has_page(image: [u8], page: u32, bytes: [u8]) -> Bool {
+  (page + 1) * page_size <= image.size and image[page * page_size..(page + 1) * page_size] == bytes
+}
+
 pub fn padded(contents: [u8]) -> List<u8> {
   require contents.size <= page_size
   claim result.size == page_size and result[..contents.size] == contents
@@ -49,6 +54,10 @@ pub spec fn passes(image: [u8], pointer: Pointer) -> Bool {
 pub spec fn contents_at(image: [u8], pointer: Pointer) -> [u8] {
   start = pointer.page * page_size
   if start + page_size <= image.size { image[start..start + pointer.used] } else { [] }
+}
+
+pub spec fn holds(image: [u8], pointer: Pointer, contents: [u8]) -> Bool {
+  passes(image, pointer) and contents_at(image, pointer) == contents
 }
 
 // Returns the page's contents without its padding, or none if it's damaged.

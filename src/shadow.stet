@@ -3,6 +3,10 @@ import ./pages { Pointer, header_pages, page_size }
 
 pub data Write { page: u32, bytes: List<u8> } where bytes.size == page_size
 
+pub spec fn are_written(image: [u8], writes: [Write]) -> Bool {
+  every write in writes { pages.has_page(image, write.page, write.bytes) }
+}
+
 pub type Shadow {
   pub readonly reserved: Set<u32>,
   pub readonly writes: List<Write> = [],
@@ -25,6 +29,13 @@ pub fn Shadow.new(take reserved: Set<u32>) -> Shadow {
 pub fn Shadow.add(edit self, contents: [u8]) -> Pointer {
   require contents.size <= page_size
   claim identical(@reserved, old @reserved)
+
+  // Once the writes are made, the pointer leads to the contents, and earlier pointers still work.
+  claim every image: List<u8> {
+    if are_written(image, @writes) {
+      pages.holds(image, result, contents) and are_written(image, old @writes)
+    }
+  }
 
   var page = @next_page
   while @reserved.has(page) { page += 1 }
