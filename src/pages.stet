@@ -56,6 +56,11 @@ pub spec fn contents_at(image: [u8], pointer: Pointer) -> [u8] {
   if start + page_size <= image.size { image[start..start + pointer.used] } else { [] }
 }
 
+// What those pages hold, end to end.
+pub spec fn contents_of(image: [u8], pointers: [Pointer]) -> [u8] {
+  pointers.flat_map(pointer => contents_at(image, pointer))
+}
+
 pub spec fn holds(image: [u8], pointer: Pointer, contents: [u8]) -> Bool {
   passes(image, pointer) and contents_at(image, pointer) == contents
 }

@@ -43,9 +43,10 @@ fn add_pages(edit reached: Set<u32>, generation: Generation) {
   for entry in generation.table.entries { reached.add(entry.page) }
 }
 
-// Plans the commit that makes `contents` the next generation. `recovered` comes from `image`.
+// Plans the commit that makes `contents` the next generation.
 pub fn next_generation(image: [u8], recovered: Recovered, contents: [u8]) -> Plan
     fails NoHigherGeneration {
+  proved require recovered.is_from(image)
   claim if succeeds {
     result.slot != recovered.current.slot
       and result.header.generation > recovered.current.number()

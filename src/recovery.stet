@@ -1,7 +1,7 @@
 // Decides which generation to open. It only reads: a file needs no repair after a crash.
 import ./header { Header, Slot }
 import ./page_table { Table }
-import ./pages
+import ./pages { Pointer }
 
 // What one readable header leads to. `damaged_page` is the first page that doesn't verify.
 pub data Generation { slot: Slot, header: Header, table: Table, damaged_page: u32? }
@@ -15,6 +15,28 @@ pub fn Generation.number(self) -> u64 { @header.generation }
 
 pub fn Generation.is_intact(self) -> Bool { @damaged_page is none }
 
+// The generation is what its slot's header leads to in this image.
+pub spec fn Generation.is_in(self, image: [u8]) -> Bool {
+  header.read(image, @slot) == @header
+    and page_table.is_table_at(image, @header.table, @table)
+    and @is_intact()
+      == (@table.is_complete and every entry in @table.entries { pages.passes(image, entry) })
+}
+
+pub spec fn Generation.contents(self, image: [u8]) -> [u8] {
+  pages.contents_of(image, @table.entries)
+}
+
+// Both headers are accounted for, and the current generation is the newest that verifies.
+pub spec fn Recovered.is_from(self, image: [u8]) -> Bool {
+  @current.is_in(image) and @current.is_intact() and match @other {
+    some(other) => other.slot == @current.slot.other()
+      and other.is_in(image)
+      and (if other.is_intact() { other.number() <= @current.number() })
+    none => header.read(image, @current.slot.other()) is none
+  }
+}
+
 // Returns none if the slot's header can't be read.
 pub fn examine(image: [u8], slot: Slot) -> Generation? {
   claim (result is none) == (header.read(image, slot) is none)
@@ -24,11 +46,7 @@ pub fn examine(image: [u8], slot: Slot) -> Generation? {
       and found.table == page_table.read(image, found.header.table)
   }
 
-  claim if result is some(found) {
-    found.is_intact()
-      == (found.table.is_complete
-        and every entry in found.table.entries { pages.passes(image, entry) })
-  }
+  claim if result is some(found) { found.is_in(image) }
 
   found = try header.read(image, slot)
   table = page_table.read(image, found.table)
@@ -43,7 +61,7 @@ fn first_damaged_page(image: [u8], table: Table) -> u32? {
 pub fn recover(image: [u8]) -> Recovered fails NothingVerifies {
   // What's opened verifies.
   claim if succeeds {
-    result.current.is_intact()
+    result.is_from(image)
       and examine(image, result.current.slot) == result.current
       and examine(image, result.current.slot.other()) == result.other
   }
@@ -84,8 +102,32 @@ pub fn Recovered.fell_back(self) -> Bool {
 // Both generations verify, so there's one to fall back on.
 pub fn Recovered.is_sound(self) -> Bool { @other is some(other) and other.is_intact() }
 
-// Returns what each of the current generation's data pages holds. `image` has to be the one that
-// was recovered.
+// Returns what each of the current generation's data pages holds.
 pub fn Recovered.data_pages(self, image: [u8]) -> List<[u8]> {
+  proved require @is_from(image)
+  claim never panics
+  claim result.size == @current.table.entries.size
+  claim every i, entry in @current.table.entries { pages.holds(image, entry, result[i]) }
+
   @current.table.entries.map(entry => pages.fetch(image, entry) else panic("the page has verified"))
+}
+
+pub fn Recovered.contents(self, image: [u8]) -> List<u8> {
+  proved require @is_from(image)
+  claim result == @current.contents(image)
+
+  data_pages = @data_pages(image)
+  proof joins_in_order(image, @current.table.entries, data_pages)
+  concat(data_pages)
+}
+
+proof fn joins_in_order(image: [u8], entries: [Pointer], parts: [[u8]]) {
+  require parts.size == entries.size
+  require every i, entry in entries { pages.contents_at(image, entry) == parts[i] }
+  decreases parts.size
+  claim joined_end_to_end(parts) == pages.contents_of(image, entries)
+
+  if parts.size > 0 {
+    joins_in_order(image, entries[..parts.size - 1], parts[..parts.size - 1])
+  }
 }

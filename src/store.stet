@@ -8,8 +8,13 @@ import ./shadow { Write }
 
 // The file as it was at one moment. Opening verifies every page, so all of them are in memory.
 pub type Snapshot { image: List<u8>, pub readonly recovered: Recovered }
+  claim @recovered.is_from(@image)
 
-pub fn Snapshot.contents(self) -> List<u8> { concat(@recovered.data_pages(@image)) }
+pub fn Snapshot.contents(self) -> List<u8> {
+  claim result == @recovered.current.contents(@image)
+
+  @recovered.contents(@image)
+}
 
 // The file appears whole or not at all, and never replaces another.
 pub fn create(path: Path, contents: [u8]) { io.save_new(path, plan.first_image(contents)) }
