@@ -33,6 +33,12 @@ pub spec fn has_page(image: [u8], page: u32, bytes: [u8]) -> Bool {
   (page + 1) * page_size <= image.size and image[page * page_size..(page + 1) * page_size] == bytes
 }
 
+// The page is as it was, or is missing from both images.
+pub spec fn is_unchanged(before: [u8], after: [u8], page: u32) -> Bool {
+  (start, end) = (page * page_size, (page + 1) * page_size)
+  if end <= before.size { has_page(after, page, before[start..end]) } else { after.size < end }
+}
+
 pub fn padded(contents: [u8]) -> List<u8> {
   require contents.size <= page_size
   claim result.size == page_size and result[..contents.size] == contents

@@ -3,7 +3,7 @@ import ./header { Header, Slot }
 import ./page_table
 import ./pages { Pointer, header_pages, page_size }
 import ./recovery { Generation, Recovered }
-import ./shadow { Shadow, Write }
+import ./shadow { Shadow, Write, are_written }
 import ./split
 
 pub data Plan {
@@ -43,6 +43,15 @@ fn add_pages(edit reached: Set<u32>, generation: Generation) {
   for entry in generation.table.entries { reached.add(entry.page) }
 }
 
+// The pointer leads to a whole table, whose pages all pass and hold just these contents.
+pub spec fn stores(image: [u8], table: Pointer, contents: [u8]) -> Bool {
+  any entries: List<Pointer> {
+    page_table.lists(image, table, entries)
+      and (every entry in entries { pages.passes(image, entry) })
+      and pages.contents_of(image, entries) == contents
+  }
+}
+
 // Plans the commit that makes `contents` the next generation.
 pub fn next_generation(image: [u8], recovered: Recovered, contents: [u8]) -> Plan
     fails NoHigherGeneration {
@@ -65,6 +74,18 @@ pub fn next_generation(image: [u8], recovered: Recovered, contents: [u8]) -> Pla
     }
   }
 
+  // Once the pages are written, the new header leads to the contents.
+  claim if succeeds {
+    every after: List<u8> {
+      if are_written(after, result.writes)
+          and (every entry in recovered.current.table.entries {
+            pages.is_unchanged(image, after, entry.page)
+          }) {
+        stores(after, result.header.table, contents)
+      }
+    }
+  }
+
   highest = max(recovered.current.number(), recovered.other?.number() else 0)
   generation = highest.checked_add(1) else fail NoHigherGeneration {}
 
@@ -83,6 +104,11 @@ pub fn next_generation(image: [u8], recovered: Recovered, contents: [u8]) -> Pla
   }
 }
 
+spec fn still_hold(image: [u8], entries: [Pointer], contents: [[u8]]) -> Bool {
+  entries.size == contents.size
+    and every i, entry in entries { pages.holds(image, entry, contents[i]) }
+}
+
 // Adds the pages that have changed and a new table, and returns the pointer to the table.
 fn lay_out(
   edit shadow: Shadow,
@@ -90,10 +116,26 @@ fn lay_out(
   old_pages: [[u8]],
   contents: [u8],
 ) -> Pointer {
+  proved require old_entries.size == old_pages.size
   claim identical(shadow.reserved, old shadow.reserved)
+  claim every image: List<u8> {
+    if are_written(image, shadow.writes) and still_hold(image, old_entries, old_pages) {
+      stores(image, result, contents)
+    }
+  }
 
+  pieces = split.split(old_pages, contents)
   var entries = List<Pointer>()
-  for piece in split.split(old_pages, contents) {
+  for done, piece in pieces {
+    invariant entries.size == done
+    invariant every image: List<u8> {
+      if are_written(image, shadow.writes) and still_hold(image, old_entries, old_pages) {
+        (every entry in entries { pages.passes(image, entry) })
+          and pages.contents_of(image, entries)
+            == contents[..if done == 0 { 0 } else { pieces[done - 1].end }]
+      }
+    }
+
     entries.push(match piece.kept {
       some(index) => old_entries[index]
       none => shadow.add(contents[piece.start..piece.end])
@@ -106,10 +148,24 @@ fn lay_out(
 // Returns a new file's image. Both headers are written, as generations 1 and 0 of the same table,
 // so that a header that can't be read always means damage.
 pub fn first_image(contents: [u8]) -> List<u8> {
+  claim every slot: Slot {
+    header.read(result, slot) is some(found)
+      and found.generation == (if slot is :a { 1 } else { 0 })
+      and stores(result, found.table, contents)
+  }
+
   var shadow = Shadow.new(Set())
   table = lay_out(edit shadow, [], [], contents)
   var image =
     concat([Header { generation: 1, table }.encode(), Header { generation: 0, table }.encode()])
-  for write in shadow.writes { image.extend(write.bytes) }
+  spec headers = image
+  for done, write in shadow.writes {
+    invariant image.size == (header_pages + done) * page_size
+      and image[..header_pages * page_size] == headers
+    invariant are_written(image, shadow.writes[..done])
+
+    image.extend(write.bytes)
+  }
+
   image
 }

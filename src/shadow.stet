@@ -18,6 +18,11 @@ pub type Shadow {
     header_pages <= write.page < @next_page and not @reserved.has(write.page)
   }
   claim every i in 1..@writes.size { @writes[i - 1].page < @writes[i].page }
+  // A new file has no gaps.
+  claim if @reserved.is_empty() {
+    @next_page == header_pages + @writes.size
+      and every i, write in @writes { write.page == header_pages + i }
+  }
 
 pub fn Shadow.new(take reserved: Set<u32>) -> Shadow {
   claim result.reserved == old reserved and result.writes.is_empty()
