@@ -216,3 +216,31 @@ proof fn rest_reads_back(image: [u8], table: Table, at: Int, entries: [Pointer])
     }
   }
 }
+
+// A table depends on nothing but its own pages.
+pub proof fn stays_at(image: [u8], after: [u8], first: Pointer, table: Table) {
+  require is_table_at(image, first, table)
+  require every link in table.chain { pages.is_unchanged(image, after, link.page) }
+  claim is_table_at(after, first, table)
+
+  prove every link in table.chain {
+    is_table_page(after, link) == is_table_page(image, link)
+      and next_link(after, link) == next_link(image, link)
+      and entries_at(after, link) == entries_at(image, link)
+  }
+
+  flat_map_same(
+    table.chain,
+    link => entries_at(image, link),
+    table.chain,
+    link => entries_at(after, link),
+  )
+}
+
+pub proof fn is_the_only_table(image: [u8], first: Pointer, table: Table, other: Table) {
+  require is_table_at(image, first, table) and is_table_at(image, first, other)
+  claim table == other
+
+  prove every i in 0..min(table.chain.size, other.chain.size) { table.chain[i] == other.chain[i] }
+  prove table.chain.size == other.chain.size
+}
