@@ -49,6 +49,48 @@ pub proof fn a_finished_commit_opens(
   is_examined(after, before.current)
 }
 
+// Until the new header is whole, the same generation opens, with the same contents.
+pub proof fn an_unfinished_commit_is_absent(
+  image: [u8],
+  before: Recovered,
+  contents: [u8],
+  next: Plan,
+  after: [u8],
+) {
+  require before.is_from(image) and plan.next_generation(image, before, contents) == next
+  require keeps_other_pages(image, next, after)
+  require pages.is_unchanged(image, after, next.slot.page) or header.read(after, next.slot) is none
+
+  // Otherwise the gap that's left as the file grows might happen to hold what was cut off.
+  require not lacks_pages(image, before)
+  claim recovery.recover(after).current.header == before.current.header
+  claim recovery.recover(after).current.contents(after) == before.current.contents(image)
+
+  a_commit_spares(image, before, contents, next, after)
+  current_survives(image, before, after)
+  is_examined(after, before.current)
+  if before.other is some(other) and header.read(after, next.slot) is not none {
+    other_survives(image, before, after, other)
+    is_examined(after, other)
+  }
+}
+
+// The file ends before a page that a header reaches.
+pub spec fn lacks_pages(image: [u8], recovered: Recovered) -> Bool {
+  any page: u32 {
+    plan.is_reached(recovered, page) and (page + 1) * page_size > image.size
+  }
+}
+
+pub proof fn a_new_file_opens(contents: [u8], image: [u8]) {
+  require plan.first_image(contents) == image
+  claim recovery.recover(image).current.contents(image) == contents
+  claim recovery.recover(image).is_sound() and not recovery.recover(image).fell_back()
+
+  if recovery.examine(image, :a) is some(found) { stored_is_found(image, found, contents) }
+  if recovery.examine(image, :b) is some(found) { stored_is_found(image, found, contents) }
+}
+
 // Of the pages that matter, only the header that isn't current may differ.
 spec fn spares(image: [u8], before: Recovered, after: [u8]) -> Bool {
   every page: u32 {
@@ -85,6 +127,17 @@ proof fn current_survives(image: [u8], before: Recovered, after: [u8]) {
   prove every entry in table.entries { pages.is_unchanged(image, after, entry.page) }
   prove pages.is_unchanged(image, after, before.current.slot.page)
   stays_in(image, after, before.current)
+}
+
+proof fn other_survives(image: [u8], before: Recovered, after: [u8], other: Generation) {
+  require before.is_from(image) and spares(image, before, after) and not lacks_pages(image, before)
+  require before.other == other and pages.is_unchanged(image, after, other.slot.page)
+  claim other.is_in(after)
+
+  prove every link in other.table.chain { plan.is_reached(before, link.page) }
+  prove every entry in other.table.entries { plan.is_reached(before, entry.page) }
+
+  stays_in(image, after, other)
 }
 
 // A generation depends on nothing but its header and the pages that it reaches.

@@ -219,6 +219,14 @@ test "an edit that replaces a damaged generation is complete or absent too" with
   })
 }
 
+// The proof that an unfinished commit is absent leaves this case out.
+test "an edit to a file that was cut short is complete or absent too" with scenarios {
+  with_show(() => {
+    write_file("show", show_bytes()[..each(6 * 4096, 7 * 4096 + 100)])
+    check_all_or_nothing("show add 5", reads: ["show list"])
+  })
+}
+
 // An edit syncs the file and its folder, then its pages, and then its header.
 test "a failed sync is reported, and the file is still usable" with scenarios {
   good_syncs = each(0..4)

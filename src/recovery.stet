@@ -27,12 +27,14 @@ pub spec fn Generation.contents(self, image: [u8]) -> [u8] {
   pages.contents_of(image, @table.entries)
 }
 
-// Both headers are accounted for, and the current generation is the newest that verifies.
+// Both headers are accounted for, and the current generation is the newest that verifies. A wins a
+// tie.
 pub spec fn Recovered.is_from(self, image: [u8]) -> Bool {
   @current.is_in(image) and @current.is_intact() and match @other {
     some(other) => other.slot == @current.slot.other()
       and other.is_in(image)
       and (if other.is_intact() { other.number() <= @current.number() })
+      and (if other.is_intact() and other.number() == @current.number() { @current.slot is :a })
     none => header.read(image, @current.slot.other()) is none
   }
 }
