@@ -56,6 +56,9 @@ pub spec fn stores(image: [u8], table: Pointer, contents: [u8]) -> Bool {
 pub fn next_generation(image: [u8], recovered: Recovered, contents: [u8]) -> Plan
     fails NoHigherGeneration {
   proved require recovered.is_from(image)
+  claim fails
+    == (recovered.current.number() == u64.max_value()
+      or recovered.other?.number() == u64.max_value())
   claim if succeeds {
     result.slot != recovered.current.slot
       and result.header.generation > recovered.current.number()
@@ -72,6 +75,11 @@ pub fn next_generation(image: [u8], recovered: Recovered, contents: [u8]) -> Pla
     result.used_pages >= header_pages and every page: u32 {
       if is_reached(recovered, page) { page < result.used_pages }
     }
+  }
+
+  // No write undoes another.
+  claim if succeeds {
+    every i in 1..result.writes.size { result.writes[i - 1].page < result.writes[i].page }
   }
 
   // Once the pages are written, the new header leads to the contents.

@@ -17,9 +17,19 @@ pub fn Snapshot.contents(self) -> List<u8> {
 }
 
 // The file appears whole or not at all, and never replaces another.
-pub fn create(path: Path, contents: [u8]) { io.save_new(path, plan.first_image(contents)) }
+pub fn create(path: Path, contents: [u8]) {
+  claim never uses files except [io.save_new]
+  claim if succeeds { io.save_new(path, plan.first_image(contents), _) returned _ }
 
+  io.save_new(path, plan.first_image(contents))
+}
+
+// It waits for an edit that's under way, whose header may yet be taken back.
 pub fn read(path: Path) -> Snapshot {
+  claim never uses files except [files.read, io.File.lock]
+  claim before io.File.read_all(file, _) { io.File.lock(file, _, _) returned _ }
+  claim if succeeds { io.File.read_all returned result.image }
+
   file = io.open(path)
   file.lock(shared: true)
   snapshot_of(file)
@@ -44,6 +54,12 @@ pub type CommitFailure =
   | unconfirmed(io.Error)  // the new header may or may not have been saved
 
 pub fn open_to_edit(path: Path) -> Editor {
+  claim never uses files except [files.read, io.File.lock, io.open_to_write]
+  claim before io.File.read_all(file, _) { io.File.lock(file, _, false) returned _ }
+  claim if succeeds {
+    io.File.read_all(result.file, _) returned result.snapshot.image
+  }
+
   file = io.open_to_write(path, create: false)
   file.lock()
   snapshot = snapshot_of(file)
@@ -80,15 +96,64 @@ pub fn Editor.commit(take self, contents: [u8]) -> u64 {
     }
   }
 
+  // There's one plan, which is for these contents on top of this snapshot.
+  claim plan.next_generation.calls.size <= 1
+  claim before plan.next_generation(image, base, planned) {
+    image == (old @snapshot).image and base == recovered and planned == contents
+  }
+
+  // The file is cut back as planned, and only before anything is written.
+  claim before io.File.resize(file, size) {
+    identical(file, old @file)
+      and not write_durably called
+      and any plan.next_generation(_, _, _) returned next { size == next.used_pages * page_size }
+  }
+
+  // What earlier runs left is on the disk first, and all that's written is the plan or a header.
+  claim before write_durably(_, writes) {
+    io.File.sync(old @file) returned _
+      and io.sync_parent(old @path) returned _
+      and any plan.next_generation(_, _, _) returned next {
+        writes == next.writes or (writes is [only] and only.page == next.slot.page)
+      }
+  }
+
+  // It writes through the locked handle, or through another to the same file.
+  claim before write_durably(file, _) {
+    identical(file, old @file) or any io.File.stat(first) returned opened {
+      any io.File.stat(second) returned locked {
+        identical(first, file) and identical(second, old @file) and opened.is_same_file(locked)
+      }
+    }
+  }
+
   // The pages are on the disk before the header is written, and the header is before this returns.
   claim before write_header(_, _, _) {
     any plan.next_generation(_, _, _) returned next { write_durably(_, next.writes) returned _ }
   }
 
   claim if succeeds {
-    any plan.next_generation(_, _, _) returned next {
+    write_durably.calls.size == 2 and any plan.next_generation(_, _, _) returned next {
       write_header(_, next.slot, next.header.encode()) returned _
+        and result == next.header.generation
     }
+  }
+
+  // The header is the new one, or else the old one that's being put back.
+  claim before write_header(_, slot, bytes) {
+    any plan.next_generation(_, _, _) returned next {
+      slot == next.slot
+        and if write_header called {
+          pages.has_page((old @snapshot).image, slot.page, bytes)
+        } else {
+          bytes == next.header.encode()
+        }
+    }
+  }
+
+  // An edit is only said not to be saved if its header was never written, or has been put back.
+  claim if fails CommitFailure.not_saved(_) {
+    write_header never called or (write_header.calls.size == 2 and last write_header returned _)
   }
 
   next = plan.next_generation(@snapshot.image, @snapshot.recovered, contents)
@@ -139,6 +204,8 @@ fn write_header(file: io.File, slot: Slot, bytes: [u8]) {
 
 fn write_durably(file: io.File, writes: [Write]) {
   claim never uses files except [io.File.write_at, io.File.sync]
+  claim before io.File.write_at(written, _, _) { identical(written, file) }
+  claim before io.File.sync(synced) { identical(synced, file) }
   claim before io.File.write_at(_, at, bytes) {
     not io.File.sync called
       and io.File.write_at.calls.size < writes.size
