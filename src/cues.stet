@@ -21,6 +21,13 @@ Stack is Bytes { is_saved = true }
 
 pub type Refusal = taken(Number) | missing(Number)
 
+pub data Edit { number: Number, action: Action }
+
+pub type Action =
+  | add(fade: Seconds, levels: Levels)
+  | change(fade: Seconds?, levels: Levels)
+  | delete
+
 pub fn Stack.new() -> Stack { Stack {} }
 
 pub fn Stack.encode(self) -> List<u8> { bytes.encode(self) }
@@ -96,4 +103,44 @@ pub fn Stack.delete(edit self, number: Number) {
 
   at = @position(number) else fail Refusal.missing(number)
   _ = @cues.remove(at)
+}
+
+// The cue is the one that the action asks for, given the one that had its number before.
+spec fn is_outcome(action: Action, was: Cue?, cue: Cue?) -> Bool {
+  match action {
+    :add(fade, levels) => cue is some(added)
+      and added.fade == fade
+      and every channel: Channel { added.level(channel) == (levels.get(channel) else 0) }
+    :change(fade, levels) => cue is some(changed)
+      and was is some(before)
+      and changed.fade == (fade else before.fade)
+      and every channel: Channel {
+        changed.level(channel) == (levels.get(channel) else before.level(channel))
+      }
+    :delete => cue is none
+  }
+}
+
+spec fn Stack.cue(self, number: Number) -> Cue? { @cues.first_where(cue => cue.number == number) }
+
+pub fn edited(take stack: Stack, wanted: Edit) -> Stack fails Refusal {
+  spec was = (old stack).cue(wanted.number)
+  claim succeeds == ((was is none) == (wanted.action is :add(_, _)))
+  claim if succeeds { is_outcome(wanted.action, was, result.cue(wanted.number)) }
+
+  // No other cue is lost, changed or brought in.
+  claim if succeeds {
+    identical(
+      result.cues.filter(cue => cue.number != wanted.number),
+      (old stack).cues.filter(cue => cue.number != wanted.number),
+    )
+  }
+
+  match wanted.action {
+    :add(fade, levels) => stack.add(wanted.number, fade, levels)
+    :change(fade, levels) => stack.change(wanted.number, fade, levels)
+    :delete => stack.delete(wanted.number)
+  }
+
+  stack
 }

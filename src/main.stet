@@ -2,7 +2,7 @@
 import cli
 import io
 import system
-import ./cues { Number, Seconds, Stack }
+import ./cues { Edit, Number, Seconds, Stack }
 import ./levels { Assignments }
 import ./plan
 import ./recovery
@@ -28,6 +28,9 @@ data Timing {
 Options is cli.Cli { file as "FILE", command as "COMMAND" }
 Timing is cli.Cli { fade as "--fade SECONDS" }
 
+// The store is the only way to a file, and only `edit_cue` changes one.
+claim never uses files except [store.create, store.read, edit_cue]
+
 // A wrong command line exits with 2.
 const exit_failed: u8 = 1
 const exit_damaged: u8 = 3
@@ -45,6 +48,7 @@ fn stop(exit_code: u8, message: Str) -> u8 {
 // Every command gets its cues here, so none can miss the warning.
 fn stack_in(snapshot: Snapshot) -> Stack {
   claim (say called) == snapshot.recovered.fell_back()
+  claim if succeeds { identical(cues.decode(snapshot.contents()), some(result)) }
 
   if snapshot.recovered.fell_back() { say("warning: {wording.fallback(snapshot.recovered)}") }
   cues.decode(snapshot.contents()) else fail NotCues {}
@@ -55,15 +59,31 @@ fn init(path: Path) {
   Console.print("created an empty cue stack")
 }
 
-fn edit_cue<E>(path: Path, number: Number, done: Str, apply: fn(edit Stack) fails E) {
+fn edit_cue(path: Path, wanted: Edit) {
+  claim never uses files except [store.open_to_edit, store.Editor.commit]
+
+  // What's committed is the stack that this editor found in the file, with the edit made.
+  claim store.Editor.commit.calls.size <= 1
+  claim before store.Editor.commit(editor, saved) {
+    store.open_to_edit(path) returned editor
+      and cues.decode(editor.snapshot.contents()) is some(found)
+      and cues.edited(found, wanted) returns stack
+      and saved == stack.encode()
+  }
+
   // An edit is confirmed only once it's on the disk.
-  claim before Console.print(_) { store.Editor.commit returned _ } except [apply]
+  claim before Console.print(line) {
+    any store.Editor.commit(_, _) returned generation {
+      line == wording.confirmation(wanted, generation)
+    }
+  }
+
+  claim if succeeds { store.Editor.commit returned _ }
 
   editor = store.open_to_edit(path)
-  var stack = stack_in(editor.snapshot)
-  apply(edit stack)
+  stack = cues.edited(stack_in(editor.snapshot), wanted)
   generation = editor.commit(stack.encode())
-  Console.print("{done} cue {wording.number(number)} (generation {generation})")
+  Console.print(wording.confirmation(wanted, generation))
 }
 
 fn list(path: Path) {
@@ -80,13 +100,11 @@ fn verify(path: Path) -> u8 {
 fn run(path: Path, command: Command) -> u8 {
   match command {
     :init => init(path)
-    :add(number, given, timing) => edit_cue(path, number, "added", (edit stack) => {
-      stack.add(number, timing.fade else 0, levels.by_channel(given))
-    })
-    :change(number, given, timing) => edit_cue(path, number, "changed", (edit stack) => {
-      stack.change(number, timing.fade, levels.by_channel(given))
-    })
-    :delete(number) => edit_cue(path, number, "deleted", (edit stack) => stack.delete(number))
+    :add(number, given, timing) =>
+      edit_cue(path, Edit { number, action: :add(timing.fade else 0, levels.by_channel(given)) })
+    :change(number, given, timing) =>
+      edit_cue(path, Edit { number, action: :change(timing.fade, levels.by_channel(given)) })
+    :delete(number) => edit_cue(path, Edit { number, action: :delete })
     :list => list(path)
     :verify => return verify(path)
   }

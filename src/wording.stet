@@ -13,6 +13,16 @@ pub fn cue_line(cue: Cue) -> Text {
   "cue {number(cue.number)}  fade {cue.fade.text().without_trailing_zeros()}s  {look}"
 }
 
+pub fn confirmation(made: cues.Edit, generation: u64) -> Text {
+  done = match made.action {
+    :add(_, _) => "added"
+    :change(_, _) => "changed"
+    :delete => "deleted"
+  }
+
+  "{done} cue {number(made.number)} (generation {generation})"
+}
+
 pub fn refusal(reason: cues.Refusal) -> Text {
   match reason {
     :taken(cue) => "there's already a cue {number(cue)}"
