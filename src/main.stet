@@ -87,6 +87,19 @@ fn edit_cue(path: Path, wanted: Edit) {
 }
 
 fn list(path: Path) {
+  // It prints a line for each cue of the generation that was opened, in order, and nothing else.
+  claim if succeeds {
+    any stack_in(snapshot) returned stack {
+      store.read(path) returned snapshot and Console.print.calls.size == stack.cues.size
+    }
+  }
+
+  claim before Console.print(line) {
+    any stack_in(_) returned stack {
+      stack.cues.get(Console.print.calls.size) is some(cue) and line == wording.cue_line(cue)
+    }
+  }
+
   for cue in stack_in(store.read(path)).cues { Console.print(wording.cue_line(cue)) }
 }
 

@@ -152,6 +152,7 @@ pub spec fn is_table_at(image: [u8], first: Pointer, table: Table) -> Bool {
 }
 
 pub fn read(image: [u8], first: Pointer) -> Table {
+  claim terminates
   claim result.chain[0] == first
   claim is_table_at(image, first, result)
 
@@ -169,6 +170,7 @@ pub fn read(image: [u8], first: Pointer) -> Table {
 
   var chain: List<Pointer> = [first], entries = List<Pointer>(), link = first
   loop {
+    decreases distinct_links + 1 - chain.size
     invariant chain.first() == first and chain.last() == link
     invariant is_chain(image, chain)
     invariant entries == chain[..chain.size - 1].flat_map(done => entries_at(image, done))
@@ -179,6 +181,7 @@ pub fn read(image: [u8], first: Pointer) -> Table {
         and (if seen.next is some(next) { chain.has(next) })
     }
 
+    proof a_chain_is_finite(image, chain)
     page = read_page(image, link) else break
     entries.extend(page.entries)
     link = page.next else return Table { chain, entries, is_complete: true }
@@ -189,6 +192,18 @@ pub fn read(image: [u8], first: Pointer) -> Table {
   }
 
   Table { chain, entries, is_complete: false }
+}
+
+// A link that passes is settled by its page and by how much of that it uses.
+const distinct_links = (1 << 32) * (page_size + 1)
+
+proof fn a_chain_is_finite(image: [u8], chain: [Pointer]) {
+  require chain.size > 0 and is_chain(image, chain)
+  claim chain.size - 1 <= distinct_links
+
+  passed = chain[..chain.size - 1]
+  prove every link in passed { pages.passes(image, link) }
+  pigeonhole_in_range(passed, link => link.page * (page_size + 1) + link.used, 0, distinct_links)
 }
 
 // A table that `write` made reads back whole, with the entries that it was given.

@@ -61,6 +61,10 @@ fn first_damaged_page(image: [u8], table: Table) -> u32? {
 }
 
 pub fn recover(image: [u8]) -> Recovered fails NothingVerifies {
+  // Whatever the file holds, it's either opened or refused.
+  claim terminates
+  claim never panics
+
   // What's opened verifies.
   claim if succeeds {
     result.is_from(image)
