@@ -119,13 +119,6 @@ proof fn current_survives(image: [u8], before: Recovered, after: [u8]) {
     pages.passes(image, link) and plan.is_reached(before, link.page)
   }
 
-  prove every link in table.chain { pages.is_unchanged(image, after, link.page) }
-  prove every entry in table.entries {
-    pages.passes(image, entry) and plan.is_reached(before, entry.page)
-  }
-
-  prove every entry in table.entries { pages.is_unchanged(image, after, entry.page) }
-  prove pages.is_unchanged(image, after, before.current.slot.page)
   stays_in(image, after, before.current)
 }
 
@@ -149,9 +142,6 @@ proof fn stays_in(image: [u8], after: [u8], generation: Generation) {
 
   page_table.stays_at(image, after, generation.header.table, generation.table)
   entries = generation.table.entries
-  prove every entry in entries {
-    pages.contents_at(image, entry) == pages.contents_at(after, entry)
-  }
 
   flat_map_same(
     entries,

@@ -72,7 +72,6 @@ fn write_page(edit shadow: Shadow, next: Pointer, entries: [Pointer]) -> Pointer
   var contents = next.encode()
   for done, entry in entries {
     invariant contents.size == (done + 1) * pointer_size
-    invariant pointer_at(contents, 0) == next
     invariant every i in 1..=done { pointer_at(contents, i) == entries[i - 1] }
 
     contents.extend(entry.encode())
@@ -129,7 +128,6 @@ pub fn read_page(image: [u8], pointer: Pointer) -> TablePage? {
     entries.push(try pages.decode_pointer(contents[at..at + pointer_size]))
   }
 
-  prove pointer_at(contents, 0) == pages.decode_pointer(contents[..pointer_size])
   next = try pages.decode_pointer(contents[..pointer_size])
   TablePage { next: if next == end_of_chain { none } else { next }, entries }
 }
@@ -202,7 +200,6 @@ proof fn a_chain_is_finite(image: [u8], chain: [Pointer]) {
   claim chain.size - 1 <= distinct_links
 
   passed = chain[..chain.size - 1]
-  prove every link in passed { pages.passes(image, link) }
   pigeonhole_in_range(passed, link => link.page * (page_size + 1) + link.used, 0, distinct_links)
 }
 
@@ -221,7 +218,6 @@ proof fn rest_reads_back(image: [u8], table: Table, at: Int, entries: [Pointer])
   claim table.is_complete
   claim table.chain[at..].flat_map(link => entries_at(image, link)) == entries
 
-  flat_map_join([table.chain[at]], table.chain[at + 1..], link => entries_at(image, link))
   if next_link(image, table.chain[at]) is some(next) {
     if at + 1 < table.chain.size {
       rest_reads_back(image, table, at + 1, entries[entries_per_page..])
@@ -257,5 +253,4 @@ pub proof fn is_the_only_table(image: [u8], first: Pointer, table: Table, other:
   claim table == other
 
   prove every i in 0..min(table.chain.size, other.chain.size) { table.chain[i] == other.chain[i] }
-  prove table.chain.size == other.chain.size
 }

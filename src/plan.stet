@@ -135,7 +135,6 @@ fn lay_out(
   pieces = split.split(old_pages, contents)
   var entries = List<Pointer>()
   for done, piece in pieces {
-    invariant entries.size == done
     invariant every image: List<u8> {
       if are_written(image, shadow.writes) and still_hold(image, old_entries, old_pages) {
         (every entry in entries { pages.passes(image, entry) })
