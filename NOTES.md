@@ -6,6 +6,10 @@
   whatever only the damaged generation held is then gone for good.
 - **Is a read error damage?** Here it isn't. The command stops and doesn't fall back, because the
   error may pass, and an edit after a needless fallback would discard a confirmed one.
+- **Must edits survive a failed sync and then a power cut?** The spec only names kills. Here they
+  mostly do, and README.md's Limits has the two known cases in which they don't. The plain cures are
+  to write the current header again, and to cut off pages that a damaged header reaches. Both would
+  break rule 5, so neither is done.
 
 ## Rules that must always hold
 1. Whenever the program is killed, my edit is either all there or not there at all.
@@ -28,7 +32,8 @@
   the older generation's pages doesn't, and only `verify` reports it.
 - If both headers pass with the same generation, A is current.
 - If the newest generation's pages pass but don't hold a cue stack, the file is refused, with no fallback.
-- A command waits for the file's lock for as long as another's edit takes.
+- A command waits for the file's lock for as long as another's edit takes. After 10 seconds it says
+  so on standard error, and goes on waiting.
 - If writing or syncing the new header fails, the old one is put back. If that fails too, the message
   says that the edit may or may not have been saved, and `list` tells which.
 - An unchanged page is rewritten only near an edit, to keep pages half full. The first data page

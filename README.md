@@ -62,33 +62,61 @@ reads and verifies the whole file, which takes under 0.1 s and 60 MB for 2,000 c
 src/store.stet is the engine's interface, and stores any bytes. src/cues.stet is the cue stack.
 
 ## What's proved
-- Cues stay in order, one to a number. Adding, changing or deleting one in the stack does just that,
-  and a stack decodes to what was encoded. Reading the command line and printing are only tested.
+**The cues**
+- Cues stay in order, one to a number. An edit does just what it names, leaves every other cue as it
+  was, and is refused exactly when the number is taken or missing. A stack decodes to what was encoded.
+- What's committed is the stack that was found in the file, with that edit made. The confirmation is
+  printed only after that commit has succeeded.
+- `list` prints a line for each cue of the generation that was opened, in order.
+
+**Opening**
 - A table or data page is accepted exactly when it's all there and matches its checksum, and any one
   changed byte fails that. A header is accepted only if it matches its own, and reads back as written.
-- Of the generations whose table reads to its end and whose every page passes, the newest is opened.
-  The file is refused for damage exactly when there's none. Opening the cues warns exactly when a
-  header is unreadable or a newer one was passed over.
-- A commit writes only to the header that isn't current and to pages that neither header reaches, and
-  never cuts a reached page off the file. Its generation is higher than either header's. Decoding a
-  table page into its list of pointers, on which "reaches" rests, is only tested.
-- The new pages are written and synced before the header is written, and the header is written and
-  synced before the edit is confirmed.
-- The pieces that the contents are cut into cover them exactly, and an old page is kept only if it
-  holds the same bytes. That the new table leads back to those pieces is only tested.
+- A table is read in order, with nothing left out or added, up to its end, a damaged page or a loop.
+- Of the generations whose table reads to its end and whose every page passes, the newest is opened,
+  and its contents are its data pages in order. The file is refused for damage exactly when there's
+  none. That choice ends without a panic, whatever the file holds.
+- Opening the cues warns exactly when a header is unreadable or a newer one was passed over.
+- The file's lock is taken before it's read. An edit's lock is exclusive, and isn't unlocked early.
+
+**A commit**
+- It writes only to the header that isn't current and to pages that neither header reaches, and never
+  cuts a reached page off the file. Its generation is higher than either header's.
+- It syncs what earlier runs left, writes and syncs the new pages, and then writes and syncs the header.
+  It writes nothing else, except the old header if that last step fails, and to no other file.
+- It says that an edit wasn't saved only if the header was never written, or has been put back.
+
+**What's found afterward** (src/guarantees.stet)
+- Once the pages and the header are written, the file opens with exactly the contents that were given,
+  and no warning. The generation before still passes, with the contents that it had.
+- While the header is as it was or can't be read, the generation before opens, with the contents that
+  it had, whatever has become of the new pages. This leaves out a file that had been cut short.
+- The bytes that `init` saves open with the contents that were given, under both headers.
+
+The last three are about a file's bytes. They assume that the disk keeps the pages that aren't
+written, and that a half-written header fails its checksum. No proof covers what a real disk does in a
+crash, or damage that happens to match a checksum. Apart from the choice of generation, the proofs
+don't rule out a panic or running out of memory.
+
+## What's checked at run time
+- The ranges of numbers, fades and levels, on the command line and in the file, and the order of the
+  cues in the file.
 
 ## What's only tested
 - That all this adds up to surviving a crash. On a simulated disk, commands meet a kill, a power cut
-  and a disk error at each file operation, and commits meet runs of power cuts that garble torn
-  pages. test/kill.py sends the built program 400 real kills, and reads the file for itself.
-- That commands which run at once take turns.
-- That an edit writes only the pages near it, and that free pages are reused.
+  and a disk error at each file operation, and commits meet runs of disk errors and of power cuts that
+  garble torn pages. test/kill.py sends the built program 400 real kills, and reads the file for itself.
+- That the lock makes commands take turns, so that a reader never sees an edit that's then taken back.
+- Reading the command line, and the wording of what's printed, against a plain model. Also the exit
+  codes, except 102 and 141, which are the runtime's.
+- That an edit writes only the pages near it, that free pages are reused, and that pages which a
+  failed sync added to the file are cut off again.
+- That a file from the first version still opens.
 
 ## Limits
-A kill or a power cut never loses a confirmed edit on a disk that works. But after a sync has failed,
-the system may go on showing bytes that the disk never got, and a later command can't tell. So after
-a disk error, copy the show to a sound disk. Otherwise there are two ways to lose edits, each of
-which ends in a warning or a refusal.
+After a sync has failed, the system may go on showing bytes that the disk never got, and a later
+command can't tell. So after a disk error, copy the show to a sound disk. Otherwise there are two
+known ways to lose confirmed edits, each of which ends in a warning or a refusal.
 - **Both generations can be lost** if a header never reaches the disk, and a power cut then garbles
   the next edit's header. A header is left like that if its sync fails and putting the old one back
   fails or is killed, or if an edit is killed before that sync and the next edit's first sync fails.
