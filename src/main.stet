@@ -61,6 +61,7 @@ fn init(path: Path) {
 
 fn edit_cue(path: Path, wanted: Edit) {
   claim never uses files except [store.open_to_edit, store.Editor.commit]
+  claim before io.open_to_write(_, may_create, _) { not may_create }
 
   // What's committed is the stack that this editor found in the file, with the edit made.
   claim store.Editor.commit.calls.size <= 1

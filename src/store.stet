@@ -55,7 +55,8 @@ pub type CommitFailure =
 
 pub fn open_to_edit(path: Path) -> Editor {
   claim never uses files except [files.read, io.File.lock, io.open_to_write]
-  claim before io.File.read_all(file, _) { io.File.lock(file, _, false) returned _ }
+  claim before io.File.lock(_, _, is_shared) { not is_shared }
+  claim before io.File.read_all(file, _) { io.File.lock(file, _, _) returned _ }
   claim if succeeds {
     io.File.read_all(result.file, _) returned result.snapshot.image
   }
