@@ -1,4 +1,5 @@
 import system { FakeDisk }
+import tasks
 import ./images { noise }
 
 with Fs, Disk, FileInfo, FileControl = FakeDisk.new()
@@ -78,6 +79,25 @@ test "the old header isn't put back into another file that has taken the name" {
   Disk.syncs_before_failure = syncs_before_header
   expect editor.commit("two") fails CommitFailure.unconfirmed(_)
   expect io.read("show") == noise(3 * page_size, 1)
+}
+
+test "an edit that's waiting as a backup is restored goes into the restored file" {
+  create("show", "one")
+  create("backup", "the backup")
+  held = io.open_to_write("show")
+  held.lock()
+  (_, is_confirmed) = tasks.all(
+    () => {
+      _ = tasks.sleep(1s)
+      io.rename("show", "old")
+      io.rename("backup", "show")
+      held.unlock()
+    },
+    () => save("two"),
+  )
+
+  expect is_confirmed and read("show").contents() == "two".bytes
+  expect read("old").contents() == "one".bytes
 }
 
 type Fault = no_fault | disk_error(Changes) | power_cut(Changes)
