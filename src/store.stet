@@ -24,10 +24,22 @@ pub fn create(path: Path, contents: [u8]) {
   io.save_new(path, plan.first_image(contents))
 }
 
+// The name was seen to lead to this file once the wait for the lock was over.
+spec fn was_named_when_locked(path: Path, file: io.File) -> Bool {
+  after io.File.lock(_, _, _) returned _ {
+    any io.stat(path_seen) returned some(named) {
+      any io.File.stat(file_seen) returned opened {
+        identical(path_seen, path) and identical(file_seen, file) and named.is_same_file(opened)
+      }
+    }
+  }
+}
+
 // It waits for an edit that's under way, whose header may yet be taken back.
 pub fn read(path: Path) -> Snapshot {
   claim never uses files except [files.read, io.File.lock]
   claim before io.File.read_all(file, _) { io.File.lock(file, _, _) returned _ }
+  claim before io.File.read_all(file, _) { was_named_when_locked(path, file) }
   claim if succeeds { io.File.read_all returned result.image }
 
   file = io.open(path)
@@ -57,6 +69,7 @@ pub fn open_to_edit(path: Path) -> Editor {
   claim never uses files except [files.read, io.File.lock, io.open_to_write]
   claim before io.File.lock(_, _, is_shared) { not is_shared }
   claim before io.File.read_all(file, _) { io.File.lock(file, _, _) returned _ }
+  claim before io.File.read_all(file, _) { was_named_when_locked(path, file) }
   claim if succeeds {
     io.File.read_all(result.file, _) returned result.snapshot.image
   }

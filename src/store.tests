@@ -1,3 +1,4 @@
+import file_details
 import system { FakeDisk }
 import tasks
 import ./images { noise }
@@ -98,6 +99,53 @@ test "an edit that's waiting as a backup is restored goes into the restored file
 
   expect is_confirmed and read("show").contents() == "two".bytes
   expect read("old").contents() == "one".bytes
+}
+
+type Move = renamed_over | moved_aside | linked_elsewhere | replaced_by_link
+type Delay = Int where 0 <= it <= 40
+data Caller { delay: Delay, is_edit: Bool }
+
+// Puts a copy in the show's place, under its lock. The old file is emptied, so that any use shows.
+fn move_show(how: Move, number: Int) {
+  held = io.open_to_write("show", create: false)
+  held.lock()
+  _ = tasks.sleep(10ms)
+  io.save("copy{number}", held.read_all())
+  match how {
+    :renamed_over => {}
+    :moved_aside => io.rename("show", "old{number}")
+    :linked_elsewhere => file_details.make_hard_link("show", "old{number}")
+    :replaced_by_link => file_details.make_symlink("copy{number}", "link")
+  }
+
+  io.rename(if how is :replaced_by_link { "link" } else { "copy{number}" }, "show")
+  held.resize(0)
+}
+
+test "however the show is moved under its lock, no edit is lost and nobody reads the old file" (
+  moves: List<Move>,
+  callers: List<Caller>,
+) {
+  create("show", "-")
+  waiting = callers.first_items(5)
+  _ = tasks.all(
+    () => {
+      for number, how in moves.first_items(3) { move_show(how, number) }
+    },
+    () => tasks.map_index(waiting.size, index => {
+      _ = tasks.sleep(Duration.from_ms(waiting[index].delay))
+      if waiting[index].is_edit {
+        editor = open_to_edit("show")
+        contents = concat([editor.snapshot.contents(), "{index}"])
+        _ = editor.commit(contents)
+      } else {
+        expect read("show").contents().starts_with("-")
+      }
+    }),
+  )
+
+  saved = read("show").contents()
+  for index, caller in waiting { expect saved.contains("{index}") == caller.is_edit }
 }
 
 type Fault = no_fault | disk_error(Changes) | power_cut(Changes)
