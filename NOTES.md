@@ -34,6 +34,8 @@
 - If the newest generation's pages pass but don't hold a cue stack, the file is refused, with no fallback.
 - A command waits for the file's lock for as long as another's edit takes. After 10 seconds it says
   so on standard error, and goes on waiting.
+- If the file is replaced during that wait, the command uses the one that now has the name. After
+  100 replacements in a row it gives up.
 - If writing or syncing the new header fails, the old one is put back. If that fails too, the message
   says that the edit may or may not have been saved, and `list` tells which.
 - An unchanged page is rewritten only near an edit, to keep pages half full. The first data page

@@ -30,7 +30,8 @@ A cue's number and its fade, in seconds, are 0 or more, with up to three decimal
 
 If the newest generation is damaged, or a header can't be read, each command warns on standard error
 and uses the generation that passes. The two generations share their unchanged pages, so damage to
-one of those spoils both. Keep a backup too.
+one of those spoils both. Keep a backup too. If commands may be running as you copy, restore or move the
+show, take its lock, as in `flock hamlet.cues cp backup.cues hamlet.cues`.
 
 | Exit code | Meaning |
 |-|-|
@@ -77,7 +78,8 @@ src/store.stet is the engine's interface, and stores any bytes. src/cues.stet is
   and its contents are its data pages in order. The file is refused for damage exactly when there's
   none. That choice ends without a panic, whatever the file holds.
 - Opening the cues warns exactly when a header is unreadable or a newer one was passed over.
-- The file's lock is taken before it's read. An edit's lock is exclusive, and isn't unlocked early.
+- A file is read only once it's locked, and has then been seen to still have its name. An edit's lock
+  is exclusive, and isn't unlocked early.
 
 **A commit**
 - It writes only to the header that isn't current and to pages that neither header reaches, and never
@@ -106,7 +108,8 @@ don't rule out a panic or running out of memory.
 - That all this adds up to surviving a crash. On a simulated disk, commands meet a kill, a power cut
   and a disk error at each file operation, and commits meet runs of disk errors and of power cuts that
   garble torn pages. test/kill.py sends the built program 400 real kills, and reads the file for itself.
-- That the lock makes commands take turns, so that a reader never sees an edit that's then taken back.
+- That the lock makes commands take turns, so that a reader never sees an edit that's then taken back,
+  and no edit is lost when the show is moved under its lock.
 - Reading the command line, and the wording of what's printed, against a plain model. Also the exit
   codes, except 102 and 141, which are the runtime's.
 - That an edit writes only the pages near it, that free pages are reused, and that pages which a

@@ -24,6 +24,14 @@ pub fn create(path: Path, contents: [u8]) {
   io.save_new(path, plan.first_image(contents))
 }
 
+// A lock belongs to a file and not to its name, so a file that's replaced during the wait for it is
+// opened again. The limit keeps a disk that can't tell its files apart from hanging a command.
+const max_opens = 100
+
+fn has_name(file: io.File, path: Path) -> Bool {
+  io.stat(path) is some(named) and named.is_same_file(file.stat())
+}
+
 // The name was seen to lead to this file once the wait for the lock was over.
 spec fn was_named_when_locked(path: Path, file: io.File) -> Bool {
   after io.File.lock(_, _, _) returned _ {
@@ -42,9 +50,13 @@ pub fn read(path: Path) -> Snapshot {
   claim before io.File.read_all(file, _) { was_named_when_locked(path, file) }
   claim if succeeds { io.File.read_all returned result.image }
 
-  file = io.open(path)
-  file.lock(shared: true)
-  snapshot_of(file)
+  for _ in 0..max_opens {
+    file = io.open(path)
+    file.lock(shared: true)
+    if has_name(file, path) { return snapshot_of(file) }
+  }
+
+  fail io.error(path, :changed)
 }
 
 fn snapshot_of(file: io.File) -> Snapshot {
@@ -74,10 +86,15 @@ pub fn open_to_edit(path: Path) -> Editor {
     io.File.read_all(result.file, _) returned result.snapshot.image
   }
 
-  file = io.open_to_write(path, create: false)
-  file.lock()
-  snapshot = snapshot_of(file)
-  Editor { path, file, snapshot }
+  for _ in 0..max_opens {
+    file = io.open_to_write(path, create: false)
+    file.lock()
+    if not has_name(file, path) { continue }
+    snapshot = snapshot_of(file)
+    return Editor { path, file, snapshot }
+  }
+
+  fail io.error(path, :changed)
 }
 
 // The header that isn't current, or a page that neither header reaches.

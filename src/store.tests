@@ -115,11 +115,31 @@ fn move_show(how: Move, number: Int) {
     :renamed_over => {}
     :moved_aside => io.rename("show", "old{number}")
     :linked_elsewhere => file_details.make_hard_link("show", "old{number}")
-    :replaced_by_link => file_details.make_symlink("copy{number}", "link")
+    :replaced_by_link =>
+      file_details.make_symlink_below(io.Folder.open_to_edit("."), "link", "copy{number}")
   }
 
   io.rename(if how is :replaced_by_link { "link" } else { "copy{number}" }, "show")
   held.resize(0)
+}
+
+// Returns false if there's no show, as there isn't between the two renames that move it aside.
+fn use_show(is_edit: Bool, mark: Str) -> Bool {
+  {
+    if is_edit {
+      editor = open_to_edit("show")
+      contents = concat([editor.snapshot.contents(), mark])
+      _ = editor.commit(contents)
+    } else {
+      found = read("show")
+      expect found.contents().starts_with("-")
+    }
+  } catch io.Error { reason: :missing, .. } {
+    expect not io.exists("show")
+    return false
+  }
+
+  true
 }
 
 test "however the show is moved under its lock, no edit is lost and nobody reads the old file" (
@@ -134,18 +154,21 @@ test "however the show is moved under its lock, no edit is lost and nobody reads
     },
     () => tasks.map_index(waiting.size, index => {
       _ = tasks.sleep(Duration.from_ms(waiting[index].delay))
-      if waiting[index].is_edit {
-        editor = open_to_edit("show")
-        contents = concat([editor.snapshot.contents(), "{index}"])
-        _ = editor.commit(contents)
-      } else {
-        expect read("show").contents().starts_with("-")
-      }
+      while not use_show(waiting[index].is_edit, "{index}") { _ = tasks.sleep(1ms) }
     }),
   )
 
   saved = read("show").contents()
   for index, caller in waiting { expect saved.contains("{index}") == caller.is_edit }
+}
+
+test "a command gives up if the name never leads to the file that it opens" {
+  create("show", "one")
+  create("other", "two")
+  other = io.open("other").stat()
+  for _ in 0..2 * max_opens { Disk.stat_file.answer_next(:ok(other)) }
+  expect read("show") fails io.Error { reason: :changed, .. }
+  expect open_to_edit("show") fails io.Error { reason: :changed, .. }
 }
 
 type Fault = no_fault | disk_error(Changes) | power_cut(Changes)
