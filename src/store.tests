@@ -56,6 +56,24 @@ test "a header that a killed run never synced is saved before its predecessor's 
   expect read("show").recovered.is_sound()
 }
 
+test "a name that a killed run never synced is saved, whichever way an edit reaches the file" {
+  io.make_folders("shows")
+  io.make_folders("desk")
+  file_details.make_symlink("../shows/show", "desk/link")
+  file_details.make_symlink("desk/link", "link to link")
+  file_details.make_symlink("shows", "link to folder")
+  io.sync_tree(".")
+
+  // This is all that `create` does, but for the last sync.
+  io.save("shows/draft", plan.first_image("one"))
+  io.rename("shows/draft", "shows/show", durable: false)
+
+  path = each<Path>("shows/show", "desk/link", "link to link", "link to folder/show")
+  _ = open_to_edit(path).commit("two")
+  Disk.restart(each(0..4))
+  expect read(path).contents() == "two".bytes
+}
+
 // A commit syncs the file and its folder, then its pages, and then its header.
 const syncs_before_pages = 2
 const syncs_before_header = 3
