@@ -114,6 +114,7 @@ don't rule out a panic or running out of memory.
   codes, except 102 and 141, which are the runtime's.
 - That an edit writes only the pages near it, that free pages are reused, and that pages which a
   failed sync added to the file are cut off again.
+- That an edit through a link syncs the folder that the file is really in.
 - That a file from the first version still opens.
 
 ## Limits

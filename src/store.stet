@@ -1,4 +1,5 @@
 // The storage engine's file. It holds one string of bytes, whose meaning is the caller's business.
+import file_details
 import io
 import ./header { Slot }
 import ./pages { header_pages, page_size }
@@ -208,11 +209,19 @@ fn Editor.prepare(self, used_pages: Int) {
   // A run that was killed may have left its header, or the file's name, in memory only. The disk
   // would then still have the header before it, which reaches pages that look free.
   @file.sync()
-  io.sync_parent(@path)
+  sync_name(@path)
 
   // This gives back unused space. It also drops any blocks that a failed sync added, which some
   // file systems never save however often they're written again.
   if @snapshot.image.size > used_pages * page_size { @file.resize(used_pages * page_size) }
+}
+
+// If the path is a link, the file's own name may be in another folder. As in `io.sync_parent`, a
+// folder that we may not reach is left out, such as the one behind /proc/self/fd/0.
+fn sync_name(path: Path) {
+  io.sync_parent(path)
+  target = file_details.resolve_link(path) catch io.Error { reason: :denied, .. } { return }
+  if target.display() != path.display() { io.sync_parent(target) }
 }
 
 // A header whose sync failed still reads back, though the disk may never get it. The next run would

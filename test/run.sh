@@ -41,6 +41,15 @@ if [ -w /dev/full ]; then
   expect_text out 'cue 1 '
 fi
 
+# An edit can go through a link, even one that can't be traced to a folder.
+mkdir shows
+expect_exit 0 "$PROGRAM" shows/tour init
+ln -s shows/tour link
+expect_exit 0 "$PROGRAM" link add 1
+if [ -d /proc/self/fd ]; then expect_exit 0 "$PROGRAM" /proc/self/fd/0 change 1 < link; fi
+expect_exit 0 "$PROGRAM" shows/tour list
+expect_text out 'cue 1 '
+
 # Overwrites a byte of a header's generation number.
 damage_header() {
   printf X | dd of=show bs=1 seek=$(($1 * 4096 + 16)) conv=notrunc 2> /dev/null
