@@ -77,7 +77,9 @@ src/store.stet is the engine's interface, and stores any bytes. src/cues.stet is
 - Of the generations whose table reads to its end and whose every page passes, the newest is opened,
   and its contents are its data pages in order. The file is refused for damage exactly when there's
   none. That choice ends without a panic, whatever the file holds.
-- Opening the cues warns exactly when a header is unreadable or a newer one was passed over.
+- Opening the cues warns exactly when a header is unreadable or a newer one was passed over, and no
+  edit is saved, and no `list` or `verify` finishes, without opening them that way.
+- When `verify` finishes, it returns 0 exactly when both generations pass.
 - A file is read only once it's locked, and has then been seen to still have its name. An edit's lock
   is exclusive, and isn't unlocked early.
 

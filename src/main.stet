@@ -63,6 +63,9 @@ fn edit_cue(path: Path, wanted: Edit) {
   claim never uses files except [store.open_to_edit, store.Editor.commit]
   claim before io.open_to_write(_, may_create, _) { not may_create }
 
+  // A fallback is never built on without its warning.
+  claim before store.Editor.commit(editor, _) { stack_in(editor.snapshot) returned _ }
+
   // What's committed is the stack that this editor found in the file, with the edit made.
   claim store.Editor.commit.calls.size <= 1
   claim before store.Editor.commit(editor, saved) {
@@ -105,6 +108,14 @@ fn list(path: Path) {
 }
 
 fn verify(path: Path) -> u8 {
+  // It warns as the other commands do, and only passes a file whose other generation passes too.
+  claim if succeeds {
+    any stack_in(snapshot) returned _ {
+      store.read(path) returned snapshot
+        and (result == 0) == (snapshot.recovered.other is some(other) and other.is_intact())
+    }
+  }
+
   snapshot = store.read(path)
   cue_count = stack_in(snapshot).cues.size
   for line in wording.verification(snapshot.recovered, cue_count) { Console.print(line) }
