@@ -5,11 +5,14 @@
   It warns, builds on the generation that verified, and overwrites the damaged one's header, so
   whatever only the damaged generation held is then gone for good.
 - **Is a read error damage?** Here it isn't. The command stops and doesn't fall back, because the
-  error may pass, and an edit after a needless fallback would discard a confirmed one.
-- **Must edits survive a failed sync and then a power cut?** The spec only names kills. Here they
-  mostly do, and README.md's Limits has the two known cases in which they don't. The plain cures are
-  to write the current header again, and to cut off pages that a damaged header reaches. Both would
-  break rule 5, so neither is done.
+  error may pass, and an edit after a needless fallback would discard a confirmed one. So one bad
+  sector keeps the show from opening, even in a page that isn't in use. The alternative is to let
+  `list` and `verify` count such a page as damaged, and to stop only edits.
+- **May edits go on after a failed sync?** The spec only names kills. Here they do, and README.md's
+  Limits has the three known cases in which that loses confirmed edits, or the whole show. One
+  alternative is to mark the file when a sync fails, and refuse edits until it's been copied, though
+  a failing disk may not take the mark. The other is to write the current header again, and cut off
+  pages that a damaged header reaches. That would break rule 5, and cure only the first two cases.
 
 ## Rules that must always hold
 1. Whenever the program is killed, my edit is either all there or not there at all.
@@ -37,7 +40,8 @@
 - If the file is replaced during that wait, the command uses the one that now has the name. After
   100 replacements in a row it gives up.
 - If writing or syncing the new header fails, the old one is put back. If that fails too, the message
-  says that the edit may or may not have been saved, and `list` tells which.
+  says that the edit may or may not have been saved. `list` tells which for now, but the disk may
+  hold the other answer, so copy the show (README.md, Limits).
 - An unchanged page is rewritten only near an edit, to keep pages half full. The first data page
   holds the count of cues, so `add` and `delete` rewrite it too. On the rare edit that changes that
   count's length in bytes, every page before the edit is rewritten.

@@ -120,11 +120,17 @@ don't rule out a panic or running out of memory.
 - That a file from the first version still opens.
 
 ## Limits
-After a sync has failed, the system may go on showing bytes that the disk never got, and a later
-command can't tell. So after a disk error, copy the show to a sound disk. Otherwise there are two
-known ways to lose confirmed edits, each of which ends in a warning or a refusal.
-- **Both generations can be lost** if a header never reaches the disk, and a power cut then garbles
-  the next edit's header. A header is left like that if its sync fails and putting the old one back
-  fails or is killed, or if an edit is killed before that sync and the next edit's first sync fails.
-- **Later edits can be lost** if the file was once cut short, which leaves a gap when it grows again.
-  That takes a failed sync as the gap is first filled, and then a power cut.
+**After a disk error, copy the show to a sound disk at once, and use the copy.** When a sync has
+failed, the system may go on showing bytes that the disk never got, until it restarts or needs the
+memory. No command can tell, not even `verify`. There are three known ways in which confirmed edits
+are then lost. Each ends in a warning or a refusal, and each can cost the whole show.
+- **A header never reaches the disk,** and a power cut then garbles the next edit's header. A header
+  is left like that if its sync fails and putting the old one back fails or is killed, or if an edit
+  is killed before that sync and the next edit's first sync fails.
+- **The file was once cut short,** which leaves a gap when it grows again, and a sync fails as the gap
+  is first filled. This needs no power cut.
+- **The file has just been copied into place,** and the first edit's first sync fails. This needs no
+  power cut either.
+
+A program that writes over the show without taking its lock, during an edit, can undo that edit or
+have its own bytes spoiled.

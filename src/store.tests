@@ -238,7 +238,7 @@ fn outcome() -> Text {
   if found.recovered.fell_back() { "{contents}, fell back" } else { contents }
 }
 
-// The next two tests are README.md's limits. An edit is lost in each, but never in silence.
+// The remaining tests are README.md's limits. An edit is lost in each, but never in silence.
 test "if a header never reached the disk and the next is garbled, the file is refused" {
   create("show", "one")
   expect save("two") and save("three")
@@ -269,4 +269,31 @@ test "if the gap in a file that was cut short never reached the disk, opening fa
   expect save(noise(3 * page_size, 5))
   Disk.restart(0)
   expect outcome() == "two, fell back"
+}
+
+test "if both generations come to share that gap, the file is refused, with no power cut" {
+  create("show", "one")
+  expect save("two") and save("three")
+  io.save("show", io.read("show")[..6 * page_size])
+
+  contents = noise(3 * page_size, 4)
+  Disk.syncs_before_failure = syncs_before_pages
+  expect not save(contents)
+  Disk.syncs_before_failure = none
+  expect save(contents) and save(concat([contents, "more"]))
+  expect read("show").recovered.is_sound()
+  Disk.drop_cache()
+  expect outcome() == "refused"
+}
+
+test "if a fresh copy of a show never reached the disk, the file is refused, with no power cut" {
+  contents = noise(3 * page_size, 1)
+  io.open_to_write("show").write_at(0, plan.first_image(contents))
+  Disk.failing_syncs = 1
+  expect not save(concat([contents, "more"]))
+
+  expect save(concat([contents, "more"]))
+  expect read("show").recovered.is_sound()
+  Disk.drop_cache()
+  expect outcome() == "refused"
 }
