@@ -8,6 +8,7 @@ import sim
 import ./images
 import ./pages
 import ./plan
+import ./sectors { BadSectors }
 
 fn with_tool(scene: fn()) { scenarios.run(main, autostart: false, scene) }
 
@@ -18,12 +19,15 @@ fn stopped(exit_code: Int, message: Str) -> CommandResult {
 }
 
 // Cue 1 is in generation 2 (header B), and cue 2 joins it in generation 3 (header A).
+fn make_show() {
+  for command in ["init", "add 1 --fade 3 1=100", "add 2 2=50"] {
+    expect run_command("show {command}").exit_code == 0
+  }
+}
+
 fn with_show(scene: fn()) {
   with_tool(() => {
-    for command in ["init", "add 1 --fade 3 1=100", "add 2 2=50"] {
-      expect run_command("show {command}").exit_code == 0
-    }
-
+    make_show()
     scene()
   })
 }
@@ -171,6 +175,72 @@ test "a changed byte never shows wrong cues, and verify finds it" (position: u16
     expect listing.stdout == if page is 0 | 6 | 7 { first_cue } else { both_cues }
     expect listing.stderr.contains("falling back") == (page is 0 | 1 | 6 | 7)
     expect run_command("show verify").exit_code == if page is 2 | 3 { 0 } else { 3 }
+  })
+}
+
+// Only `run_on_bad_disk` meets the bad sectors.
+fn with_bad_sectors(bad_pages: [Int], errors_pass: Bool = false, scene: fn()) {
+  scenarios.run(
+    main,
+    autostart: false,
+    other_programs: _ => with Disk = BadSectors { pages: bad_pages, errors_pass } { main() },
+    () => {
+      make_show()
+      scene()
+    },
+  )
+}
+
+fn run_on_bad_disk(arguments: Str) -> CommandResult { run_command(arguments, program: "bad disk") }
+
+fn read_warning(named: Str) -> Text {
+  "cues: warning: the disk can't read {named}; copy the show to a sound disk\n"
+}
+
+test "a bad sector that nothing uses only brings a warning" with scenarios {
+  with_bad_sectors([2], () => {
+    stderr = read_warning("page 2")
+    expect run_on_bad_disk("show list") == CommandResult { stdout: both_cues, stderr }
+    expect run_on_bad_disk("show verify") == CommandResult {
+      stdout: "current: generation 3 (header A) passes, with 2 cues\nother:   generation 2 (header B) passes\n",
+      stderr,
+    }
+  })
+}
+
+test "a bad sector in one generation leaves the other" with scenarios {
+  (page, stdout, falls_back) = each(
+    (4, both_cues, false),
+    (1, both_cues, true),
+    (0, first_cue, true),
+    (6, first_cue, true),
+    (7, first_cue, true),
+  )
+  with_bad_sectors([page], () => {
+    listing = run_on_bad_disk("show list")
+    expect listing.exit_code == 0 and listing.stdout == stdout
+    expect listing.stderr.starts_with(read_warning("page {page}"))
+    expect listing.stderr.contains("falling back") == falls_back
+    expect run_on_bad_disk("show verify").exit_code == 3
+  })
+}
+
+test "bad sectors in both generations are named, and then the file is refused" with scenarios {
+  with_bad_sectors([6, 4], () => {
+    expect run_on_bad_disk(each("show list", "show verify")) == CommandResult {
+      exit_code: 4,
+      stderr: read_warning("pages 4, 6")
+        + "cues: refusing to open show: neither generation passes: generation 3 (header A) is damaged at page 6, and generation 2 (header B) is damaged at page 4\n",
+    }
+  })
+}
+
+test "an edit stops at a bad sector, even one that nothing uses" with scenarios {
+  with_bad_sectors([2], () => {
+    before = show_bytes()
+    expect run_on_bad_disk(each("show add 3", "show change 1 1=5", "show delete 1"))
+      == stopped(1, "the edit wasn't saved: the disk can't read page 2")
+    expect show_bytes() == before
   })
 }
 
