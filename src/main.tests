@@ -244,6 +244,44 @@ test "an edit stops at a bad sector, even one that nothing uses" with scenarios 
   })
 }
 
+// The show has 8 pages, so this tries every set of them.
+test "whichever pages can't be read, they're named, readers take them for damage and edits stop"
+    with scenarios {
+  set_time_limit(120s)
+  chosen = each(1..256)
+  bad_pages = List.filled_by(8, page => page).filter(page => ((chosen >> page) & 1) == 1)
+  noun = if bad_pages.size == 1 { "page" } else { "pages" }
+  named = "{noun} {bad_pages.map(page => "{page}").join(", ")}"
+  with_bad_sectors(bad_pages, errors_pass: each(false, true), () => {
+    before = show_bytes()
+    expect run_on_bad_disk("show add 3")
+      == stopped(1, "the edit wasn't saved: the disk can't read {named}")
+    readers = ["show list", "show verify"]
+    answers = readers.map(reader => run_on_bad_disk(reader))
+    expect show_bytes() == before
+
+    for page in bad_pages { damage(u32(page)) }
+    for index, reader in readers {
+      if_damaged = run_command(reader)
+      expect answers[index]
+        == CommandResult { ..if_damaged, stderr: read_warning(named) + if_damaged.stderr }
+    }
+  })
+}
+
+test "a long run of bad sectors is named in full, up to a last page that's cut short"
+    with scenarios {
+  bad_pages = List.filled_by(400, index => 8 + index)
+  named = "pages {bad_pages.map(page => "{page}").join(", ")}"
+  with_bad_sectors(bad_pages, () => {
+    write_file("show", concat([show_bytes(), List.filled(399 * 4096 + 100, u8(0))]))
+    expect run_on_bad_disk("show list")
+      == CommandResult { stdout: both_cues, stderr: read_warning(named) }
+    expect run_on_bad_disk("show add 3")
+      == stopped(1, "the edit wasn't saved: the disk can't read {named}")
+  })
+}
+
 test "a folder is called a folder" with scenarios {
   with_tool(() => {
     expect run_command(". list") == stopped(1, ".: it's a folder")

@@ -2,6 +2,7 @@ import file_details
 import system { FakeDisk }
 import tasks
 import ./images { noise }
+import ./sectors { BadSectors }
 
 with Fs, Disk, FileInfo, FileControl = FakeDisk.new()
 
@@ -236,6 +237,13 @@ fn outcome() -> Text {
   found = read("show") catch recovery.NothingVerifies(_) { return "refused" }
   contents = found.contents().utf8_lossy()
   if found.recovered.fell_back() { "{contents}, fell back" } else { contents }
+}
+
+// No bytes can stand in for such a page, since it may have held just those.
+test "a page that can't be read fails, whatever it held" {
+  create("show", "one")
+  expect save(List.filled(page_size, u8(each(0..256))))
+  with Disk = BadSectors { pages: [4] } { expect outcome() == "one, fell back" }
 }
 
 // The remaining tests are README.md's limits. An edit is lost in each, but never in silence.
