@@ -4,16 +4,16 @@
 // leave. All that's assumed of the disk is that it keeps the pages that aren't written or cut off.
 import ./header { Slot }
 import ./page_table
-import ./pages { Pointer, header_pages, page_size }
+import ./pages { Image, Pointer, header_pages, page_size }
 import ./plan { Plan }
 import ./recovery { Generation, Recovered }
 import ./shadow { are_written }
 
 // The pages that the plan writes or cuts off may hold anything, or be missing.
-pub spec fn keeps_other_pages(image: [u8], next: Plan, after: [u8]) -> Bool {
+pub spec fn keeps_other_pages(image: Image, next: Plan, after: Image) -> Bool {
   every page: u32 {
     if page < next.used_pages
-        and (page + 1) * page_size <= image.size
+        and pages.is_there(image, page)
         and page != next.slot.page
         and (every write in next.writes { write.page != page }) {
       pages.is_unchanged(image, after, page)
@@ -23,11 +23,11 @@ pub spec fn keeps_other_pages(image: [u8], next: Plan, after: [u8]) -> Bool {
 
 // The new generation opens with its contents and no warning. The one before it is as it was.
 pub proof fn a_finished_commit_opens(
-  image: [u8],
+  image: Image,
   before: Recovered,
   contents: [u8],
   next: Plan,
-  after: [u8],
+  after: Image,
 ) {
   require before.is_from(image) and plan.next_generation(image, before, contents) == next
   require keeps_other_pages(image, next, after)
@@ -51,11 +51,11 @@ pub proof fn a_finished_commit_opens(
 
 // Until the new header is whole, the same generation opens, with the same contents.
 pub proof fn an_unfinished_commit_is_absent(
-  image: [u8],
+  image: Image,
   before: Recovered,
   contents: [u8],
   next: Plan,
-  after: [u8],
+  after: Image,
 ) {
   require before.is_from(image) and plan.next_generation(image, before, contents) == next
   require keeps_other_pages(image, next, after)
@@ -75,14 +75,27 @@ pub proof fn an_unfinished_commit_is_absent(
   }
 }
 
-// The file ends before a page that a header reaches.
-pub spec fn lacks_pages(image: [u8], recovered: Recovered) -> Bool {
+// A header reaches a page that isn't there, as when the file has been cut short.
+pub spec fn lacks_pages(image: Image, recovered: Recovered) -> Bool {
   any page: u32 {
-    plan.is_reached(recovered, page) and (page + 1) * page_size > image.size
+    plan.is_reached(recovered, page) and not pages.is_there(image, page)
   }
 }
 
-pub proof fn a_new_file_opens(contents: [u8], image: [u8]) {
+// A generation that passes still opens, unless a newer one does, so long as its own header, table
+// and pages read as they did. Any other page may be damaged, missing or unreadable.
+pub proof fn other_pages_never_matter(image: Image, generation: Generation, after: Image) {
+  require generation.is_in(image) and generation.is_intact()
+  require pages.is_unchanged(image, after, generation.slot.page)
+  require every link in generation.table.chain { pages.is_unchanged(image, after, link.page) }
+  require every entry in generation.table.entries { pages.is_unchanged(image, after, entry.page) }
+  claim recovery.recover(after) returns opened and opened.current.number() >= generation.number()
+
+  stays_in(image, after, generation)
+  is_examined(after, generation)
+}
+
+pub proof fn a_new_file_opens(contents: [u8], image: Image) {
   require plan.first_image(contents) == image
   claim recovery.recover(image).current.contents(image) == contents
   claim recovery.recover(image).is_sound() and not recovery.recover(image).fell_back()
@@ -92,23 +105,29 @@ pub proof fn a_new_file_opens(contents: [u8], image: [u8]) {
 }
 
 // Of the pages that matter, only the header that isn't current may differ.
-spec fn spares(image: [u8], before: Recovered, after: [u8]) -> Bool {
+spec fn spares(image: Image, before: Recovered, after: Image) -> Bool {
   every page: u32 {
     if (page < header_pages or plan.is_reached(before, page))
         and page != before.current.slot.other().page
-        and (page + 1) * page_size <= image.size {
+        and pages.is_there(image, page) {
       pages.is_unchanged(image, after, page)
     }
   }
 }
 
-proof fn a_commit_spares(image: [u8], before: Recovered, contents: [u8], next: Plan, after: [u8]) {
+proof fn a_commit_spares(
+  image: Image,
+  before: Recovered,
+  contents: [u8],
+  next: Plan,
+  after: Image,
+) {
   require before.is_from(image) and plan.next_generation(image, before, contents) == next
   require keeps_other_pages(image, next, after)
   claim next.slot == before.current.slot.other() and spares(image, before, after)
 }
 
-proof fn current_survives(image: [u8], before: Recovered, after: [u8]) {
+proof fn current_survives(image: Image, before: Recovered, after: Image) {
   require before.is_from(image) and spares(image, before, after)
   claim before.current.is_in(after)
   claim before.current.contents(after) == before.current.contents(image)
@@ -122,7 +141,7 @@ proof fn current_survives(image: [u8], before: Recovered, after: [u8]) {
   stays_in(image, after, before.current)
 }
 
-proof fn other_survives(image: [u8], before: Recovered, after: [u8], other: Generation) {
+proof fn other_survives(image: Image, before: Recovered, after: Image, other: Generation) {
   require before.is_from(image) and spares(image, before, after) and not lacks_pages(image, before)
   require before.other == other and pages.is_unchanged(image, after, other.slot.page)
   claim other.is_in(after)
@@ -134,7 +153,7 @@ proof fn other_survives(image: [u8], before: Recovered, after: [u8], other: Gene
 }
 
 // A generation depends on nothing but its header and the pages that it reaches.
-proof fn stays_in(image: [u8], after: [u8], generation: Generation) {
+proof fn stays_in(image: Image, after: Image, generation: Generation) {
   require generation.is_in(image) and pages.is_unchanged(image, after, generation.slot.page)
   require every link in generation.table.chain { pages.is_unchanged(image, after, link.page) }
   require every entry in generation.table.entries { pages.is_unchanged(image, after, entry.page) }
@@ -151,7 +170,7 @@ proof fn stays_in(image: [u8], after: [u8], generation: Generation) {
   )
 }
 
-proof fn stored_is_found(image: [u8], found: Generation, contents: [u8]) {
+proof fn stored_is_found(image: Image, found: Generation, contents: [u8]) {
   require found.is_in(image) and plan.stores(image, found.header.table, contents)
   claim found.is_intact() and found.contents(image) == contents
 
@@ -164,7 +183,7 @@ proof fn stored_is_found(image: [u8], found: Generation, contents: [u8]) {
   }
 }
 
-proof fn is_examined(image: [u8], generation: Generation) {
+proof fn is_examined(image: Image, generation: Generation) {
   require generation.is_in(image)
   claim recovery.examine(image, generation.slot) is some(found)
     and found.header == generation.header

@@ -5,7 +5,7 @@
 //     16  generation
 //     24  pointer to the page table
 //     40  padding
-import ./pages { Pointer, page_size, pointer_size }
+import ./pages { Image, Pointer, page_size, pointer_size }
 
 const mark = "CUESTAK1"
 
@@ -45,4 +45,4 @@ pub fn decode(page: [u8]) -> Header? {
   Header { generation: fields.load_le64(8), table }
 }
 
-pub fn read(image: [u8], slot: Slot) -> Header? { decode(try pages.page_at(image, slot.page)) }
+pub fn read(image: Image, slot: Slot) -> Header? { decode(try pages.page_at(image, slot.page)) }

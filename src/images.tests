@@ -1,6 +1,6 @@
 // Helpers for tests that work on a file's image in memory.
 import random
-import ./pages { page_size }
+import ./pages { Image, page_size }
 import ./shadow { Write }
 
 pub fn noise(size: Int, seed: Int) -> List<u8> {
@@ -8,12 +8,12 @@ pub fn noise(size: Int, seed: Int) -> List<u8> {
   List.filled_by(size, _ => u8(rng.below(256)))
 }
 
-pub fn apply(edit image: List<u8>, writes: [Write]) {
+pub fn apply(edit image: Image, writes: [Write]) {
   for write in writes {
     start = Int(write.page) * page_size
-    if image.size < start + page_size { image.grow_to(start + page_size, 0) }
-    image[start..start + page_size].copy_from(write.bytes)
+    if image.bytes.size < start + page_size { image.bytes.grow_to(start + page_size, 0) }
+    image.bytes[start..start + page_size].copy_from(write.bytes)
   }
 }
 
-pub fn damage(edit image: List<u8>, page: u32) { image[Int(page) * page_size + 9] ^= 0x40 }
+pub fn damage(edit bytes: [u8], page: u32) { bytes[Int(page) * page_size + 9] ^= 0x40 }

@@ -82,7 +82,7 @@ test "a file of another kind is refused" with scenarios {
       "refusing to open show: it isn't a cue file, or both of its headers are damaged",
     )
 
-    write_file("show", plan.first_image("the script"))
+    write_file("show", plan.first_image("the script").bytes)
     expect run_command("show list")
       == stopped(4, "refusing to open show: its pages verify, but don't hold a cue stack")
   })

@@ -1,6 +1,6 @@
 // The page table, which lists a generation's data pages in order. It's a chain of pages. Each holds
 // a pointer to the next, or zeros if it's the last, and then its entries.
-import ./pages { Pointer, page_size, pointer_size }
+import ./pages { Image, Pointer, page_size, pointer_size }
 import ./shadow { Shadow, are_written }
 
 const entries_per_page = page_size / pointer_size - 1
@@ -13,7 +13,7 @@ pub data Table { chain: List<Pointer>, entries: List<Pointer>, is_complete: Bool
   where chain.size > 0
 
 // The chain from `link` is whole, and lists just these entries, with every page full but the last.
-pub spec fn lists(image: [u8], link: Pointer, entries: [Pointer]) -> Bool {
+pub spec fn lists(image: Image, link: Pointer, entries: [Pointer]) -> Bool {
   decreases entries.size
 
   if not is_table_page(image, link) { return false }
@@ -29,7 +29,7 @@ pub spec fn lists(image: [u8], link: Pointer, entries: [Pointer]) -> Bool {
 // Returns the pointer to the table's first page.
 pub fn write(edit shadow: Shadow, entries: [Pointer]) -> Pointer {
   claim identical(shadow.reserved, old shadow.reserved)
-  claim every image: List<u8> {
+  claim every image: Image {
     if are_written(image, shadow.writes) {
       lists(image, result, entries) and are_written(image, old shadow.writes)
     }
@@ -40,7 +40,7 @@ pub fn write(edit shadow: Shadow, entries: [Pointer]) -> Pointer {
   var next = end_of_chain
   for index in reverse 0..page_count {
     invariant if index == page_count { next == end_of_chain }
-    invariant every image: List<u8> {
+    invariant every image: Image {
       if are_written(image, shadow.writes) {
         are_written(image, old shadow.writes)
           and if index < page_count { lists(image, next, entries[index * entries_per_page..]) }
@@ -60,7 +60,7 @@ pub fn write(edit shadow: Shadow, entries: [Pointer]) -> Pointer {
 fn write_page(edit shadow: Shadow, next: Pointer, entries: [Pointer]) -> Pointer {
   require entries.size <= entries_per_page
   claim identical(shadow.reserved, old shadow.reserved)
-  claim every image: List<u8> {
+  claim every image: Image {
     if are_written(image, shadow.writes) {
       are_written(image, old shadow.writes)
         and is_table_page(image, result)
@@ -87,7 +87,7 @@ spec fn pointer_at(contents: [u8], index: Int) -> Pointer? {
 }
 
 // The page passes its checksum, and holds one or more pointers and nothing else.
-spec fn is_table_page(image: [u8], link: Pointer) -> Bool {
+spec fn is_table_page(image: Image, link: Pointer) -> Bool {
   pages.passes(image, link)
     and link.used > 0
     and link.used % pointer_size == 0
@@ -96,12 +96,12 @@ spec fn is_table_page(image: [u8], link: Pointer) -> Bool {
     }
 }
 
-spec fn next_link(image: [u8], link: Pointer) -> Pointer? {
+spec fn next_link(image: Image, link: Pointer) -> Pointer? {
   next = pointer_at(pages.contents_at(image, link), 0)
   if not is_table_page(image, link) or next == end_of_chain { none } else { next }
 }
 
-spec fn entries_at(image: [u8], link: Pointer) -> List<Pointer> {
+spec fn entries_at(image: Image, link: Pointer) -> List<Pointer> {
   if not is_table_page(image, link) { return [] }
   range_list(1, link.used / pointer_size).map(i => {
     pointer_at(pages.contents_at(image, link), i) else end_of_chain
@@ -109,7 +109,7 @@ spec fn entries_at(image: [u8], link: Pointer) -> List<Pointer> {
 }
 
 // Returns none if the page is damaged.
-pub fn read_page(image: [u8], pointer: Pointer) -> TablePage? {
+pub fn read_page(image: Image, pointer: Pointer) -> TablePage? {
   claim (result is not none) == is_table_page(image, pointer)
   claim if result is some(page) {
     page.next == next_link(image, pointer) and page.entries == entries_at(image, pointer)
@@ -133,14 +133,14 @@ pub fn read_page(image: [u8], pointer: Pointer) -> TablePage? {
 }
 
 // Each page leads to the next, and none comes twice.
-spec fn is_chain(image: [u8], chain: [Pointer]) -> Bool {
+spec fn is_chain(image: Image, chain: [Pointer]) -> Bool {
   (every i in 1..chain.size { next_link(image, chain[i - 1]) == chain[i] })
     and chain.all_distinct(link => link)
 }
 
 // The table is the chain from `first`, up to its end, a damaged page or a loop. It has those pages'
 // entries in order, and no others.
-pub spec fn is_table_at(image: [u8], first: Pointer, table: Table) -> Bool {
+pub spec fn is_table_at(image: Image, first: Pointer, table: Table) -> Bool {
   last = table.chain[table.chain.size - 1]
   table.chain[0] == first
     and is_chain(image, table.chain)
@@ -149,7 +149,7 @@ pub spec fn is_table_at(image: [u8], first: Pointer, table: Table) -> Bool {
     and table.entries == table.chain.flat_map(link => entries_at(image, link))
 }
 
-pub fn read(image: [u8], first: Pointer) -> Table {
+pub fn read(image: Image, first: Pointer) -> Table {
   claim terminates
   claim result.chain[0] == first
   claim is_table_at(image, first, result)
@@ -195,7 +195,7 @@ pub fn read(image: [u8], first: Pointer) -> Table {
 // A link that passes is settled by its page and by how much of that it uses.
 const distinct_links = (1 << 32) * (page_size + 1)
 
-proof fn a_chain_is_finite(image: [u8], chain: [Pointer]) {
+proof fn a_chain_is_finite(image: Image, chain: [Pointer]) {
   require chain.size > 0 and is_chain(image, chain)
   claim chain.size - 1 <= distinct_links
 
@@ -204,14 +204,14 @@ proof fn a_chain_is_finite(image: [u8], chain: [Pointer]) {
 }
 
 // A table that `write` made reads back whole, with the entries that it was given.
-pub proof fn reads_back(image: [u8], first: Pointer, entries: [Pointer], table: Table) {
+pub proof fn reads_back(image: Image, first: Pointer, entries: [Pointer], table: Table) {
   require lists(image, first, entries) and is_table_at(image, first, table)
   claim table.is_complete and table.entries == entries
 
   rest_reads_back(image, table, 0, entries)
 }
 
-proof fn rest_reads_back(image: [u8], table: Table, at: Int, entries: [Pointer]) {
+proof fn rest_reads_back(image: Image, table: Table, at: Int, entries: [Pointer]) {
   require 0 <= at < table.chain.size
   require lists(image, table.chain[at], entries) and is_table_at(image, table.chain[0], table)
   decreases entries.size
@@ -229,7 +229,7 @@ proof fn rest_reads_back(image: [u8], table: Table, at: Int, entries: [Pointer])
 }
 
 // A table depends on nothing but its own pages.
-pub proof fn stays_at(image: [u8], after: [u8], first: Pointer, table: Table) {
+pub proof fn stays_at(image: Image, after: Image, first: Pointer, table: Table) {
   require is_table_at(image, first, table)
   require every link in table.chain { pages.is_unchanged(image, after, link.page) }
   claim is_table_at(after, first, table)
@@ -248,7 +248,7 @@ pub proof fn stays_at(image: [u8], after: [u8], first: Pointer, table: Table) {
   )
 }
 
-pub proof fn is_the_only_table(image: [u8], first: Pointer, table: Table, other: Table) {
+pub proof fn is_the_only_table(image: Image, first: Pointer, table: Table, other: Table) {
   require is_table_at(image, first, table) and is_table_at(image, first, other)
   claim table == other
 

@@ -5,8 +5,8 @@ fn some_entries(count: Int) -> List<Pointer> {
   List.filled_by(count, i => Pointer { page: u32(100 + i), used: i % page_size, checksum: u64(i) })
 }
 
-fn image_of(entries: [Pointer]) -> (List<u8>, Pointer) {
-  var shadow = Shadow.new(Set()), image = List<u8>()
+fn image_of(entries: [Pointer]) -> (Image, Pointer) {
+  var shadow = Shadow.new(Set()), image = Image { bytes: [] }
   first = write(edit shadow, entries)
   images.apply(edit image, shadow.writes)
   (image, first)
@@ -25,13 +25,13 @@ test "a damaged table is read as far as the damage" {
   chain = read(written, first).chain
   at = each(0..3)
   var image = copy written
-  images.damage(edit image, chain[at].page)
+  images.damage(edit image.bytes, chain[at].page)
   expect read(image, first)
     == Table { chain: chain[..at + 1], entries: some_entries(255 * at), is_complete: false }
 }
 
 test "any page with a good checksum can be read as a table without a panic" (contents: List<u8>) {
-  var shadow = Shadow.new(Set()), image = List<u8>()
+  var shadow = Shadow.new(Set()), image = Image { bytes: [] }
   first = shadow.add(contents.first_items(page_size))
   images.apply(edit image, shadow.writes)
   expect read(image, first).chain[0] == first
@@ -51,7 +51,7 @@ test "a forged table that loops is damaged, and is read only once" {
   chain =
     List.filled_by(length, i => Pointer { page: u32(2 + i), used: 2 * pointer_size, checksum })
   entries = some_entries(length)
-  var image = List<u8>()
+  var image = Image { bytes: [] }
   for i, link in chain {
     next = chain.get(i + 1) else chain[back_to]
     bytes = sealed(next.encode() + entries[i].encode())
@@ -66,7 +66,7 @@ test "a table page that isn't a whole number of valid pointers is damaged" {
   var overlong = copy good
   overlong.store_le32(4, page_size + 1)
   end = end_of_chain.encode()
-  var shadow = Shadow.new(Set()), image = List<u8>()
+  var shadow = Shadow.new(Set()), image = Image { bytes: [] }
   first = shadow.add(each<List<u8>>([], end[..15], end + [0], end + overlong, overlong + good))
   images.apply(edit image, shadow.writes)
   expect read(image, first) == Table { chain: [first], entries: [], is_complete: false }

@@ -1,5 +1,4 @@
-// Fixed-size pages, and the pointers that find and verify them. An *image* is all of a file's
-// bytes.
+// Fixed-size pages, and the pointers that find and verify them.
 import crc
 
 // This is the usual size of a disk's block, so a torn write of one page can't harm another.
@@ -9,6 +8,10 @@ pub const page_size = 4096
 pub const header_pages = 2
 
 pub const pointer_size = 16
+
+// All of a file's bytes, and the pages that the disk wouldn't read, in rising order. What `bytes`
+// has for one of those means nothing, even if it matches a checksum.
+pub data Image { bytes: List<u8>, unreadable: List<Int> = [] }
 
 // A page's checksum is kept in its pointer and not in the page itself. So a page that's whole but
 // stale, because a write was lost or went to the wrong place, fails just as a damaged one does.
@@ -22,21 +25,31 @@ pub type Used = Int where 0 <= it <= page_size
 
 pub fn checksum(bytes: [u8]) -> u64 { crc.crc64(0, bytes) }
 
-// Returns none if the image ends before the page does.
-pub fn page_at(image: [u8], page: u32) -> [u8]? {
+// The page could be read, and the file doesn't end before it does.
+pub spec fn is_there(image: Image, page: u32) -> Bool {
+  (page + 1) * page_size <= image.bytes.size and not image.unreadable.has(Int(page))
+}
+
+// Returns none unless the page is all there.
+pub fn page_at(image: Image, page: u32) -> [u8]? {
+  if image.unreadable.has(Int(page)) { return none }
   start = Int(page) * page_size
-  image.slice(start, start + page_size)
+  image.bytes.slice(start, start + page_size)
 }
 
 // The page is all there, and has just these bytes.
-pub spec fn has_page(image: [u8], page: u32, bytes: [u8]) -> Bool {
-  (page + 1) * page_size <= image.size and image[page * page_size..(page + 1) * page_size] == bytes
+pub spec fn has_page(image: Image, page: u32, bytes: [u8]) -> Bool {
+  is_there(image, page) and image.bytes[page * page_size..(page + 1) * page_size] == bytes
 }
 
 // The page is as it was, or is missing from both images.
-pub spec fn is_unchanged(before: [u8], after: [u8], page: u32) -> Bool {
+pub spec fn is_unchanged(before: Image, after: Image, page: u32) -> Bool {
   (start, end) = (page * page_size, (page + 1) * page_size)
-  if end <= before.size { has_page(after, page, before[start..end]) } else { after.size < end }
+  if is_there(before, page) {
+    has_page(after, page, before.bytes[start..end])
+  } else {
+    not is_there(after, page)
+  }
 }
 
 pub fn padded(contents: [u8]) -> List<u8> {
@@ -49,30 +62,30 @@ pub fn padded(contents: [u8]) -> List<u8> {
 }
 
 // The pointer's page is all there, and matches its checksum.
-pub spec fn passes(image: [u8], pointer: Pointer) -> Bool {
+pub spec fn passes(image: Image, pointer: Pointer) -> Bool {
   pointer.page >= header_pages
-    and (pointer.page + 1) * page_size <= image.size
-    and crc.crc64_of(0, image[pointer.page * page_size..(pointer.page + 1) * page_size])
+    and is_there(image, pointer.page)
+    and crc.crc64_of(0, image.bytes[pointer.page * page_size..(pointer.page + 1) * page_size])
       == pointer.checksum
 }
 
 // What the pointer's page holds, without its padding.
-pub spec fn contents_at(image: [u8], pointer: Pointer) -> [u8] {
+pub spec fn contents_at(image: Image, pointer: Pointer) -> [u8] {
   start = pointer.page * page_size
-  if start + page_size <= image.size { image[start..start + pointer.used] } else { [] }
+  if is_there(image, pointer.page) { image.bytes[start..start + pointer.used] } else { [] }
 }
 
 // What those pages hold, end to end.
-pub spec fn contents_of(image: [u8], pointers: [Pointer]) -> [u8] {
+pub spec fn contents_of(image: Image, pointers: [Pointer]) -> [u8] {
   pointers.flat_map(pointer => contents_at(image, pointer))
 }
 
-pub spec fn holds(image: [u8], pointer: Pointer, contents: [u8]) -> Bool {
+pub spec fn holds(image: Image, pointer: Pointer, contents: [u8]) -> Bool {
   passes(image, pointer) and contents_at(image, pointer) == contents
 }
 
 // Returns the page's contents without its padding, or none if it's damaged.
-pub fn fetch(image: [u8], pointer: Pointer) -> [u8]? {
+pub fn fetch(image: Image, pointer: Pointer) -> [u8]? {
   claim (result is not none) == passes(image, pointer)
   claim if result is some(contents) { contents == contents_at(image, pointer) }
 
@@ -82,13 +95,16 @@ pub fn fetch(image: [u8], pointer: Pointer) -> [u8]? {
   page[..pointer.used]
 }
 
-pub proof fn a_changed_byte_is_caught(image: [u8], pointer: Pointer, at: Int, byte: u8) {
+pub proof fn a_changed_byte_is_caught(image: Image, pointer: Pointer, at: Int, byte: u8) {
   require passes(image, pointer)
-  require pointer.page * page_size <= at < (pointer.page + 1) * page_size and image[at] != byte
-  claim not passes(image.with_item_at(at, byte), pointer)
+  require pointer.page * page_size <= at < (pointer.page + 1) * page_size
+    and image.bytes[at] != byte
+  claim every changed: Image {
+    if changed.bytes == image.bytes.with_item_at(at, byte) { not passes(changed, pointer) }
+  }
 
   start = pointer.page * page_size
-  page = image[start..start + page_size]
+  page = image.bytes[start..start + page_size]
   crc.crc64_shows_change(0, page, at - start, byte)
 }
 

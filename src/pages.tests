@@ -1,11 +1,13 @@
-fn image_with(page: [u8]) -> List<u8> { concat([padded([]), padded([]), page]) }
+fn image_with(page: [u8]) -> Image { Image { bytes: concat([padded([]), padded([]), page]) } }
 
 test "a page is fetched only if it's all there and matches its pointer" {
   page = padded("look")
   pointer = Pointer { page: 2, used: 4, checksum: checksum(page) }
   image = image_with(page)
   expect fetch(image, pointer) == "look".bytes
-  expect fetch(image[..image.size - 1], pointer) is none
+  expect fetch(image_with(page[..page_size - 1]), pointer) is none
+  expect fetch(Image { ..image, unreadable: [2] }, pointer) is none
+  expect fetch(Image { ..image, unreadable: [0, 1, 3] }, pointer) == "look".bytes
   expect fetch(image_with(padded("stale")), pointer) is none
   expect fetch(image, Pointer { ..pointer, page: u32.max_value() }) is none
 }

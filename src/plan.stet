@@ -1,7 +1,7 @@
 // Works out all that a commit will write, before anything is written.
 import ./header { Header, Slot }
 import ./page_table
-import ./pages { Pointer, header_pages, page_size }
+import ./pages { Image, Pointer, header_pages, page_size }
 import ./recovery { Generation, Recovered }
 import ./shadow { Shadow, Write, are_written }
 import ./split
@@ -44,7 +44,7 @@ fn add_pages(edit reached: Set<u32>, generation: Generation) {
 }
 
 // The pointer leads to a whole table, whose pages all pass and hold just these contents.
-pub spec fn stores(image: [u8], table: Pointer, contents: [u8]) -> Bool {
+pub spec fn stores(image: Image, table: Pointer, contents: [u8]) -> Bool {
   any entries: List<Pointer> {
     page_table.lists(image, table, entries)
       and (every entry in entries { pages.passes(image, entry) })
@@ -53,7 +53,7 @@ pub spec fn stores(image: [u8], table: Pointer, contents: [u8]) -> Bool {
 }
 
 // Plans the commit that makes `contents` the next generation.
-pub fn next_generation(image: [u8], recovered: Recovered, contents: [u8]) -> Plan
+pub fn next_generation(image: Image, recovered: Recovered, contents: [u8]) -> Plan
     fails NoHigherGeneration {
   proved require recovered.is_from(image)
   claim fails
@@ -84,7 +84,7 @@ pub fn next_generation(image: [u8], recovered: Recovered, contents: [u8]) -> Pla
 
   // Once the pages are written, the new header leads to the contents.
   claim if succeeds {
-    every after: List<u8> {
+    every after: Image {
       if are_written(after, result.writes)
           and (every entry in recovered.current.table.entries {
             pages.is_unchanged(image, after, entry.page)
@@ -112,7 +112,7 @@ pub fn next_generation(image: [u8], recovered: Recovered, contents: [u8]) -> Pla
   }
 }
 
-spec fn still_hold(image: [u8], entries: [Pointer], contents: [[u8]]) -> Bool {
+spec fn still_hold(image: Image, entries: [Pointer], contents: [[u8]]) -> Bool {
   entries.size == contents.size
     and every i, entry in entries { pages.holds(image, entry, contents[i]) }
 }
@@ -126,7 +126,7 @@ fn lay_out(
 ) -> Pointer {
   proved require old_entries.size == old_pages.size
   claim identical(shadow.reserved, old shadow.reserved)
-  claim every image: List<u8> {
+  claim every image: Image {
     if are_written(image, shadow.writes) and still_hold(image, old_entries, old_pages) {
       stores(image, result, contents)
     }
@@ -135,7 +135,7 @@ fn lay_out(
   pieces = split.split(old_pages, contents)
   var entries = List<Pointer>()
   for done, piece in pieces {
-    invariant every image: List<u8> {
+    invariant every image: Image {
       if are_written(image, shadow.writes) and still_hold(image, old_entries, old_pages) {
         (every entry in entries { pages.passes(image, entry) })
           and pages.contents_of(image, entries)
@@ -154,7 +154,8 @@ fn lay_out(
 
 // Returns a new file's image. Both headers are written, as generations 1 and 0 of the same table,
 // so that a header that can't be read always means damage.
-pub fn first_image(contents: [u8]) -> List<u8> {
+pub fn first_image(contents: [u8]) -> Image {
+  claim result.unreadable.is_empty()
   claim every slot: Slot {
     header.read(result, slot) is some(found)
       and found.generation == (if slot is :a { 1 } else { 0 })
@@ -163,15 +164,21 @@ pub fn first_image(contents: [u8]) -> List<u8> {
 
   var shadow = Shadow.new(Set())
   table = lay_out(edit shadow, [], [], contents)
-  var image =
-    concat([Header { generation: 1, table }.encode(), Header { generation: 0, table }.encode()])
-  spec headers = image
+  var image = Image {
+    bytes: concat([
+      Header { generation: 1, table }.encode(),
+      Header { generation: 0, table }.encode(),
+    ]),
+  }
+
+  spec headers = image.bytes
   for done, write in shadow.writes {
-    invariant image.size == (header_pages + done) * page_size
-      and image[..header_pages * page_size] == headers
+    invariant image.unreadable.is_empty()
+      and image.bytes.size == (header_pages + done) * page_size
+      and image.bytes[..header_pages * page_size] == headers
     invariant are_written(image, shadow.writes[..done])
 
-    image.extend(write.bytes)
+    image.bytes.extend(write.bytes)
   }
 
   image

@@ -1,18 +1,18 @@
 import ./images { noise }
 
-fn contents_of(image: [u8]) -> List<u8> { concat(recovery.recover(image).data_pages(image)) }
+fn contents_of(image: Image) -> List<u8> { concat(recovery.recover(image).data_pages(image)) }
 
-fn plan_for(image: [u8], contents: [u8]) -> Plan {
+fn plan_for(image: Image, contents: [u8]) -> Plan {
   next_generation(image, recovery.recover(image), contents)
 }
 
-fn write_header(edit image: List<u8>, plan: Plan) {
+fn write_header(edit image: Image, plan: Plan) {
   images.apply(edit image, [Write { page: plan.slot.page, bytes: plan.header.encode() }])
 }
 
-fn commit(edit image: List<u8>, contents: [u8]) {
+fn commit(edit image: Image, contents: [u8]) {
   plan = plan_for(image, contents)
-  image.truncate(plan.used_pages * page_size)
+  image.bytes.truncate(plan.used_pages * page_size)
   images.apply(edit image, plan.writes)
   write_header(edit image, plan)
 }
@@ -37,14 +37,14 @@ test "space is reused once neither header reaches it" {
   var image = first_image("first")
   for round in 0..50 {
     commit(edit image, "round {round}")
-    expect image.size <= (header_pages + 3 * 2) * page_size
+    expect image.bytes.size <= (header_pages + 3 * 2) * page_size
   }
 }
 
 test "a commit after a fallback outranks the damaged generation, and spares its pages" {
   var image = first_image("one")
   commit(edit image, "two")
-  images.damage(edit image, 4)
+  images.damage(edit image.bytes, 4)
   expect contents_of(image) == "one".bytes
 
   plan = plan_for(image, "three")
@@ -83,7 +83,7 @@ test "both generations survive any run of finished and unfinished commits" (edit
         previous = replace(edit current, edited)
       }
       :before_header(written) => {
-        image.truncate(plan.used_pages * page_size)
+        image.bytes.truncate(plan.used_pages * page_size)
         for i, write in plan.writes {
           if (written >> (i % 8)) % 2 == 1 { images.apply(edit image, [write]) }
         }
@@ -91,7 +91,7 @@ test "both generations survive any run of finished and unfinished commits" (edit
       :torn_header => {
         images.apply(edit image, plan.writes)
         write_header(edit image, plan)
-        images.damage(edit image, plan.slot.page)
+        images.damage(edit image.bytes, plan.slot.page)
         previous = none
       }
     }
@@ -100,7 +100,7 @@ test "both generations survive any run of finished and unfinished commits" (edit
     expect recovery.recover(image).fell_back() == (previous is none)
 
     var without_current = copy image
-    images.damage(edit without_current, recovery.recover(image).current.slot.page)
+    images.damage(edit without_current.bytes, recovery.recover(image).current.slot.page)
     expect (some(contents_of(without_current)) catch _ { none }) == previous
   }
 }

@@ -1,7 +1,7 @@
 // Decides which generation to open. It only reads: a file needs no repair after a crash.
 import ./header { Header, Slot }
 import ./page_table { Table }
-import ./pages { Pointer }
+import ./pages { Image, Pointer }
 
 // What one readable header leads to. `damaged_page` is the first page that doesn't verify.
 pub data Generation { slot: Slot, header: Header, table: Table, damaged_page: u32? }
@@ -16,20 +16,20 @@ pub fn Generation.number(self) -> u64 { @header.generation }
 pub fn Generation.is_intact(self) -> Bool { @damaged_page is none }
 
 // The generation is what its slot's header leads to in this image.
-pub spec fn Generation.is_in(self, image: [u8]) -> Bool {
+pub spec fn Generation.is_in(self, image: Image) -> Bool {
   header.read(image, @slot) == @header
     and page_table.is_table_at(image, @header.table, @table)
     and @is_intact()
       == (@table.is_complete and every entry in @table.entries { pages.passes(image, entry) })
 }
 
-pub spec fn Generation.contents(self, image: [u8]) -> [u8] {
+pub spec fn Generation.contents(self, image: Image) -> [u8] {
   pages.contents_of(image, @table.entries)
 }
 
 // Both headers are accounted for, and the current generation is the newest that verifies. A wins a
 // tie.
-pub spec fn Recovered.is_from(self, image: [u8]) -> Bool {
+pub spec fn Recovered.is_from(self, image: Image) -> Bool {
   @current.is_in(image) and @current.is_intact() and match @other {
     some(other) => other.slot == @current.slot.other()
       and other.is_in(image)
@@ -40,7 +40,7 @@ pub spec fn Recovered.is_from(self, image: [u8]) -> Bool {
 }
 
 // Returns none if the slot's header can't be read.
-pub fn examine(image: [u8], slot: Slot) -> Generation? {
+pub fn examine(image: Image, slot: Slot) -> Generation? {
   claim (result is none) == (header.read(image, slot) is none)
   claim if result is some(found) {
     found.slot == slot
@@ -55,12 +55,12 @@ pub fn examine(image: [u8], slot: Slot) -> Generation? {
   Generation { slot, header: found, table, damaged_page: first_damaged_page(image, table) }
 }
 
-fn first_damaged_page(image: [u8], table: Table) -> u32? {
+fn first_damaged_page(image: Image, table: Table) -> u32? {
   if not table.is_complete { return table.chain[table.chain.size - 1].page }
   table.entries.first_where(entry => pages.fetch(image, entry) is none)?.page
 }
 
-pub fn recover(image: [u8]) -> Recovered fails NothingVerifies {
+pub fn recover(image: Image) -> Recovered fails NothingVerifies {
   // Whatever the file holds, it's either opened or refused.
   claim terminates
   claim never panics
@@ -109,7 +109,7 @@ pub fn Recovered.fell_back(self) -> Bool {
 pub fn Recovered.is_sound(self) -> Bool { @other is some(other) and other.is_intact() }
 
 // Returns what each of the current generation's data pages holds.
-pub fn Recovered.data_pages(self, image: [u8]) -> List<[u8]> {
+pub fn Recovered.data_pages(self, image: Image) -> List<[u8]> {
   proved require @is_from(image)
   claim never panics
   claim result.size == @current.table.entries.size
@@ -118,7 +118,7 @@ pub fn Recovered.data_pages(self, image: [u8]) -> List<[u8]> {
   @current.table.entries.map(entry => pages.fetch(image, entry) else panic("the page has verified"))
 }
 
-pub fn Recovered.contents(self, image: [u8]) -> List<u8> {
+pub fn Recovered.contents(self, image: Image) -> List<u8> {
   proved require @is_from(image)
   claim result == @current.contents(image)
 
@@ -127,7 +127,7 @@ pub fn Recovered.contents(self, image: [u8]) -> List<u8> {
   concat(data_pages)
 }
 
-proof fn joins_in_order(image: [u8], entries: [Pointer], parts: [[u8]]) {
+proof fn joins_in_order(image: Image, entries: [Pointer], parts: [[u8]]) {
   require parts.size == entries.size
   require every i, entry in entries { pages.contents_at(image, entry) == parts[i] }
   decreases parts.size

@@ -8,8 +8,8 @@ const b_data: u32 = 5
 const b_table: u32 = 6
 
 // Two generations, each with a page of its own and one that they share.
-fn two_generations(a_number: u64, b_number: u64) -> List<u8> {
-  var shadow = Shadow.new(Set()), image = List<u8>()
+fn two_generations(a_number: u64, b_number: u64) -> Image {
+  var shadow = Shadow.new(Set()), image = Image { bytes: [] }
   common = shadow.add("both ")
   for slot in Slot.all {
     own = shadow.add(slot.letter)
@@ -23,7 +23,7 @@ fn two_generations(a_number: u64, b_number: u64) -> List<u8> {
   image
 }
 
-fn outcome(image: [u8]) -> Text {
+fn outcome(image: Image) -> Text {
   opened = recover(image) catch _ { return "refused" }
   contents = concat(opened.data_pages(image)).utf8_lossy()
   if opened.fell_back() { "{contents}, fell back" } else { contents }
@@ -32,7 +32,7 @@ fn outcome(image: [u8]) -> Text {
 // Slot B has the newer generation.
 fn with_damage(damaged: [u32]) -> Text {
   var image = two_generations(7, 8)
-  for page in damaged { images.damage(edit image, page) }
+  for page in damaged { images.damage(edit image.bytes, page) }
   outcome(image)
 }
 
@@ -60,7 +60,9 @@ test "the file is refused if neither generation passes" {
 }
 
 test "a file that's cut short falls back, and then is refused" {
-  image = two_generations(7, 8)
-  expect outcome(image[..each(image.size - 1, 5 * pages.page_size)]) == "both A, fell back"
-  expect outcome(image[..each(0, 1, pages.page_size, 5 * pages.page_size - 1)]) == "refused"
+  whole = two_generations(7, 8).bytes
+  expect outcome(Image { bytes: whole[..each(whole.size - 1, 5 * pages.page_size)] })
+    == "both A, fell back"
+  expect outcome(Image { bytes: whole[..each(0, 1, pages.page_size, 5 * pages.page_size - 1)] })
+    == "refused"
 }

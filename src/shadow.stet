@@ -1,9 +1,9 @@
 // The pages that an edit will write, each in space that nothing else uses.
-import ./pages { Pointer, header_pages, page_size }
+import ./pages { Image, Pointer, header_pages, page_size }
 
 pub data Write { page: u32, bytes: List<u8> } where bytes.size == page_size
 
-pub spec fn are_written(image: [u8], writes: [Write]) -> Bool {
+pub spec fn are_written(image: Image, writes: [Write]) -> Bool {
   every write in writes { pages.has_page(image, write.page, write.bytes) }
 }
 
@@ -36,7 +36,7 @@ pub fn Shadow.add(edit self, contents: [u8]) -> Pointer {
   claim identical(@reserved, old @reserved)
 
   // Once the writes are made, the pointer leads to the contents, and earlier pointers still work.
-  claim every image: List<u8> {
+  claim every image: Image {
     if are_written(image, @writes) {
       pages.holds(image, result, contents) and are_written(image, old @writes)
     }

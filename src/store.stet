@@ -2,13 +2,13 @@
 import file_details
 import io
 import ./header { Slot }
-import ./pages { header_pages, page_size }
+import ./pages { Image, header_pages, page_size }
 import ./plan
 import ./recovery { Recovered }
 import ./shadow { Write }
 
 // The file as it was at one moment. Opening verifies every page, so all of them are in memory.
-pub type Snapshot { image: List<u8>, pub readonly recovered: Recovered }
+pub type Snapshot { image: Image, pub readonly recovered: Recovered }
   claim @recovered.is_from(@image)
 
 pub fn Snapshot.contents(self) -> List<u8> {
@@ -20,9 +20,11 @@ pub fn Snapshot.contents(self) -> List<u8> {
 // The file appears whole or not at all, and never replaces another.
 pub fn create(path: Path, contents: [u8]) {
   claim never uses files except [io.save_new]
-  claim if succeeds { io.save_new(path, plan.first_image(contents), _) returned _ }
+  claim if succeeds {
+    io.save_new(path, plan.first_image(contents).bytes, _) returned _
+  }
 
-  io.save_new(path, plan.first_image(contents))
+  io.save_new(path, plan.first_image(contents).bytes)
 }
 
 // A lock belongs to a file and not to its name, so a file that's replaced during the wait for it is
@@ -49,7 +51,7 @@ pub fn read(path: Path) -> Snapshot {
   claim never uses files except [files.read, io.File.lock]
   claim before io.File.read_all(file, _) { io.File.lock(file, _, _) returned _ }
   claim before io.File.read_all(file, _) { was_named_when_locked(path, file) }
-  claim if succeeds { io.File.read_all returned result.image }
+  claim if succeeds { io.File.read_all returned result.image.bytes }
 
   for _ in 0..max_opens {
     file = io.open(path)
@@ -66,7 +68,7 @@ fn snapshot_of(file: io.File) -> Snapshot {
     fail file.error(if kind is :folder { :is_folder } else { :not_file })
   }
 
-  image = file.read_all()
+  image = Image { bytes: file.read_all() }
   recovered = recovery.recover(image)
   Snapshot { image, recovered }
 }
@@ -84,7 +86,7 @@ pub fn open_to_edit(path: Path) -> Editor {
   claim before io.File.read_all(file, _) { io.File.lock(file, _, _) returned _ }
   claim before io.File.read_all(file, _) { was_named_when_locked(path, file) }
   claim if succeeds {
-    io.File.read_all(result.file, _) returned result.snapshot.image
+    io.File.read_all(result.file, _) returned result.snapshot.image.bytes
   }
 
   for _ in 0..max_opens {
@@ -213,7 +215,7 @@ fn Editor.prepare(self, used_pages: Int) {
 
   // This gives back unused space. It also drops any blocks that a failed sync added, which some
   // file systems never save however often they're written again.
-  if @snapshot.image.size > used_pages * page_size { @file.resize(used_pages * page_size) }
+  if @snapshot.image.bytes.size > used_pages * page_size { @file.resize(used_pages * page_size) }
 }
 
 // If the path is a link, the file's own name may be in another folder. As in `io.sync_parent`, a

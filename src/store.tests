@@ -66,7 +66,7 @@ test "a name that a killed run never synced is saved, whichever way an edit reac
   io.sync_tree(".")
 
   // This is all that `create` does, but for the last sync.
-  io.save("shows/draft", plan.first_image("one"))
+  io.save("shows/draft", plan.first_image("one").bytes)
   io.rename("shows/draft", "shows/show", durable: false)
 
   path = each<Path>("shows/show", "desk/link", "link to link", "link to folder/show")
@@ -296,7 +296,7 @@ test "if both generations come to share that gap, the file is refused, with no p
 
 test "if a fresh copy of a show never reached the disk, the file is refused, with no power cut" {
   contents = noise(3 * page_size, 1)
-  io.open_to_write("show").write_at(0, plan.first_image(contents))
+  io.open_to_write("show").write_at(0, plan.first_image(contents).bytes)
   Disk.failing_syncs = 1
   expect not save(concat([contents, "more"]))
 
