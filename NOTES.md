@@ -1,29 +1,20 @@
 # Notes
 
 ## Open questions
-- **May an edit follow a fallback?** The spec doesn't say. Here it may, since the show has to go on.
-  It warns, builds on the generation that verified, and overwrites the damaged one's header, so
-  whatever only the damaged generation held is then gone for good.
-- **Is a read error damage?** Here it isn't. The command stops and doesn't fall back, because the
-  error may pass, and an edit after a needless fallback would discard a confirmed one. So one bad
-  sector keeps the show from opening, even in a page that isn't in use. The alternative is to let
-  `list` and `verify` count such a page as damaged, and to stop only edits.
-- **May edits go on after a failed sync?** The spec only names kills. Here they do, and README.md's
-  Limits has the three known cases in which that loses confirmed edits, or the whole show. One
-  alternative is to mark the file when a sync fails, and refuse edits until it's been copied, though
-  a failing disk may not take the mark. The other is to write the current header again, and cut off
-  pages that a damaged header reaches. That would break rule 5, and cure only the first two cases.
+None.
 
 ## Rules that must always hold
 1. Whenever the program is killed, my edit is either all there or not there at all.
 2. An edit that was confirmed is never lost to a kill.
-3. I get the newest generation whose table and every page pass their checksums, or a refusal if
-   there's none. I'm never shown damaged cues.
+3. I get the newest generation whose header, table and every page can be read and pass their
+   checksums, whatever has become of the file's other pages, or a refusal if there's none. I'm never
+   shown damaged cues.
 4. If I might be looking at an older generation, I'm told.
 5. An edit never writes over a page that either header reaches, nor over the current header, and
    its generation is higher than either header's.
 6. My cues stay in order, one to a number, and an edit changes only what I named.
 7. Two commands at once act as if one ran after the other.
+8. I'm always told of a page that couldn't be read, and no edit writes anything after meeting one.
 
 ## Other rules
 - Only `init` creates a file, and it never replaces one. A new file has generations 1 and 0, both empty.
@@ -31,14 +22,19 @@
   a channel twice in one command is refused too. A refused edit writes nothing.
 - A `change` that alters nothing still commits a generation.
 - Opening never repairs. A fallback's warning repeats until the next edit replaces the bad header.
-- An unreadable header always brings a warning, since it may have been the newer one. Damage to just
-  the older generation's pages doesn't, and only `verify` reports it.
+- An edit may follow a fallback. It warns, builds on the generation that verified, and overwrites the
+  damaged one's header, so whatever only the damaged generation held is then gone for good.
+- A header that's damaged or unreadable always brings the fallback warning, since it may have been the
+  newer one. Damage to just the older generation's pages doesn't, and only `verify` reports it.
+- Any error in reading a page makes it unreadable for that command, which doesn't try it again. An
+  edit then says only that, even if the file would have fallen back or been refused.
 - If both headers pass with the same generation, A is current.
 - If the newest generation's pages pass but don't hold a cue stack, the file is refused, with no fallback.
 - A command waits for the file's lock for as long as another's edit takes. After 10 seconds it says
   so on standard error, and goes on waiting.
 - If the file is replaced during that wait, the command uses the one that now has the name. After
   100 replacements in a row it gives up.
+- Edits may go on after a failed sync, at the risks in README.md's Limits.
 - If writing or syncing the new header fails, the old one is put back. If that fails too, the message
   says that the edit may or may not have been saved. `list` tells which for now, but the disk may
   hold the other answer, so copy the show (README.md, Limits).

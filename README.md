@@ -28,15 +28,23 @@ Build it with `stet build`, which writes tmp/main, and put that on your path as 
 A cue's number and its fade, in seconds, are 0 or more, with up to three decimal places. A level is
 `CHANNEL=PERCENT`, and a channel that isn't listed is dark. `change` alters only what you name.
 
-If the newest generation is damaged, or a header can't be read, each command warns on standard error
+If the newest generation or either header is damaged, each command warns on standard error
 and uses the generation that passes. The two generations share their unchanged pages, so damage to
 one of those spoils both. Keep a backup too. If commands may be running as you copy, restore or move the
 show, take its lock, as in `flock hamlet.cues cp backup.cues hamlet.cues`.
 
+If the disk can't read a page, `list` and `verify` name it in a warning, count it as damaged, and go
+on. An edit names it, and stops without writing anything. `cp` stops at a bad sector, so copy such a
+show to a sound disk like this, which puts zeros in place of each page that it can't read:
+
+    flock hamlet.cues dd if=hamlet.cues of=/sound/disk/hamlet.cues bs=4096 conv=noerror,sync,fsync
+
+Then `verify` the copy. If it falls back, keep the original too, since the error may pass.
+
 | Exit code | Meaning |
 |-|-|
-| 0 | Done, even if it had to fall back |
-| 1 | The edit was refused, or the file couldn't be read or written |
+| 0 | Done, even if it had to fall back or met a bad sector |
+| 1 | The edit was refused or met a bad sector, or the file couldn't be opened or written |
 | 2 | The command line is wrong |
 | 3 | `verify` found damage, but one generation passes |
 | 4 | Neither generation passes, or it isn't a cue file |
@@ -71,14 +79,21 @@ src/store.stet is the engine's interface, and stores any bytes. src/cues.stet is
 - `list` prints a line for each cue of the generation that was opened, in order.
 
 **Opening**
-- A table or data page is accepted exactly when it's all there and matches its checksum, and any one
-  changed byte fails that. A header is accepted only if it matches its own, and reads back as written.
+- A page counts as unreadable exactly when a read of it failed. The other pages are taken just as the
+  file holds them, if nothing changes it meanwhile.
+- `list` and `verify` warn of all the unreadable pages, in rising order, even if they then refuse the
+  file. An edit can't commit once a read has failed. That it names the pages is only tested.
+- A table or data page is accepted exactly when it could be read, is all there and matches its
+  checksum, and any one changed byte fails that. A header is accepted only if it could be read and
+  matches its own, and reads back as written.
 - A table is read in order, with nothing left out or added, up to its end, a damaged page or a loop.
 - Of the generations whose table reads to its end and whose every page passes, the newest is opened,
   and its contents are its data pages in order. The file is refused for damage exactly when there's
   none. That choice ends without a panic, whatever the file holds.
-- Opening the cues warns exactly when a header is unreadable or a newer one was passed over, and no
-  edit is saved, and no `list` or `verify` finishes, without opening them that way.
+- A generation that passes still opens, unless a newer one does, whatever becomes of the pages that
+  aren't its own header, table or data.
+- Opening the cues warns of a fallback exactly when a header isn't accepted or a newer one was passed
+  over, and no edit is saved, and no `list` or `verify` finishes, without opening them that way.
 - When `verify` finishes, it returns 0 exactly when both generations pass.
 - A file is read only once it's locked, and has then been seen to still have its name. An edit's lock
   is exclusive, and isn't unlocked early.
@@ -110,6 +125,8 @@ don't rule out a panic or running out of memory.
 - That all this adds up to surviving a crash. On a simulated disk, commands meet a kill, a power cut
   and a disk error at each file operation, and commits meet runs of disk errors and of power cuts that
   garble torn pages. test/kill.py sends the built program 400 real kills, and reads the file for itself.
+- What each command prints past bad sectors: every set of a small show's pages, with errors that last
+  and errors that pass. test/faults.sh gives read errors to the built program and to the `dd` above.
 - That the lock makes commands take turns, so that a reader never sees an edit that's then taken back,
   and no edit is lost when the show is moved under its lock.
 - Reading the command line, and the wording of what's printed, against a plain model. Also the exit

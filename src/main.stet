@@ -29,7 +29,7 @@ Options is cli.Cli { file as "FILE", command as "COMMAND" }
 Timing is cli.Cli { fade as "--fade SECONDS" }
 
 // The store is the only way to a file, and only `edit_cue` changes one.
-claim never uses files except [store.create, store.read, edit_cue]
+claim never uses files except [store.create, read_show, edit_cue]
 
 // A wrong command line exits with 2.
 const exit_failed: u8 = 1
@@ -43,6 +43,28 @@ fn say(message: Str) { io.print_error("cues: {message}") }
 
 fn stop(exit_code: u8, message: Str) -> u8 {
   io.report(exit_code, "cues: {system.unquoted_line(message)}")
+}
+
+// The warning comes first, so it's given even if the file is then refused.
+fn read_show(path: Path) -> Snapshot {
+  claim never uses files except [store.read_image]
+  claim after store.read_image(_) returned image {
+    if image.unreadable.is_empty() {
+      say never called
+    } else {
+      say(wording.read_warning(image.unreadable)) called
+    }
+  }
+
+  claim if succeeds {
+    any store.read_image(from) returned image {
+      identical(from, path) and Snapshot.of(image) returned result
+    }
+  }
+
+  image = store.read_image(path)
+  if not image.unreadable.is_empty() { say(wording.read_warning(image.unreadable)) }
+  Snapshot.of(image)
 }
 
 // Every command gets its cues here, so none can miss the warning.
@@ -94,7 +116,7 @@ fn list(path: Path) {
   // It prints a line for each cue of the generation that was opened, in order, and nothing else.
   claim if succeeds {
     any stack_in(snapshot) returned stack {
-      store.read(path) returned snapshot and Console.print.calls.size == stack.cues.size
+      read_show(path) returned snapshot and Console.print.calls.size == stack.cues.size
     }
   }
 
@@ -104,19 +126,19 @@ fn list(path: Path) {
     }
   }
 
-  for cue in stack_in(store.read(path)).cues { Console.print(wording.cue_line(cue)) }
+  for cue in stack_in(read_show(path)).cues { Console.print(wording.cue_line(cue)) }
 }
 
 fn verify(path: Path) -> u8 {
   // It warns as the other commands do, and only passes a file whose other generation passes too.
   claim if succeeds {
     any stack_in(snapshot) returned _ {
-      store.read(path) returned snapshot
+      read_show(path) returned snapshot
         and (result == 0) == (snapshot.recovered.other is some(other) and other.is_intact())
     }
   }
 
-  snapshot = store.read(path)
+  snapshot = read_show(path)
   cue_count = stack_in(snapshot).cues.size
   for line in wording.verification(snapshot.recovered, cue_count) { Console.print(line) }
   if snapshot.recovered.is_sound() { 0 } else { exit_damaged }
@@ -144,6 +166,11 @@ fn main() -> u8 {
     match e {
       io.Error(error) => stop(exit_failed, error.unquoted())
       cues.Refusal(refusal) => stop(exit_failed, wording.refusal(refusal))
+      store.Unreadable(failure) => {
+        // `stop` would cut a long list of pages short.
+        say("the edit wasn't saved: {wording.unreadable(failure.pages)}")
+        exit_failed
+      }
       store.CommitFailure(failure) => stop(exit_failed, wording.commit_failure(failure))
       plan.NoHigherGeneration(_) => stop(exit_failed, "the file has run out of generation numbers")
       recovery.NothingVerifies(damage) =>

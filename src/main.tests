@@ -358,7 +358,7 @@ test "a reader never sees an edit that then fails" with scenarios {
   with_show(() => {
     reader = each("show list", "show verify")
     before = run_command(reader)
-    operation = each(1..=30)
+    operation = each(1..=40)
     set_disk_fault(:error_after(3))
     (failed, seen) = sim.pause_at_file_operation(
       operation,
@@ -370,7 +370,7 @@ test "a reader never sees an edit that then fails" with scenarios {
     set_disk_fault(:ok)
     expect failed.exit_code == 1 and run_command(reader) == before
     if seen is some(result) { expect result == before }
-    if operation == 30 { expect seen is none }  // So no operation was left out.
+    if operation == 40 { expect seen is none }  // So no operation was left out.
   })
 }
 

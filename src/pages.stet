@@ -13,6 +13,13 @@ pub const pointer_size = 16
 // has for one of those means nothing, even if it matches a checksum.
 pub data Image { bytes: List<u8>, unreadable: List<Int> = [] }
 
+// Each byte that could be read is the one that's at that place in `contents`.
+pub spec fn Image.agrees_with(self, contents: [u8]) -> Bool {
+  @bytes.size <= contents.size and every at in 0..@bytes.size {
+    @unreadable.has(at / page_size) or @bytes[at] == contents[at]
+  }
+}
+
 // A page's checksum is kept in its pointer and not in the page itself. So a page that's whole but
 // stale, because a write was lost or went to the wrong place, fails just as a damaged one does.
 pub data Pointer {

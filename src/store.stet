@@ -11,6 +11,14 @@ import ./shadow { Write }
 pub type Snapshot { image: Image, pub readonly recovered: Recovered }
   claim @recovered.is_from(@image)
 
+// A page that couldn't be read counts as damaged.
+pub fn Snapshot.of(take image: Image) -> Snapshot {
+  claim if succeeds { result.image == old image }
+
+  recovered = recovery.recover(image)
+  Snapshot { image, recovered }
+}
+
 pub fn Snapshot.contents(self) -> List<u8> {
   claim result == @recovered.current.contents(@image)
 
@@ -47,34 +55,79 @@ spec fn was_named_when_locked(path: Path, file: io.File) -> Bool {
 }
 
 // It waits for an edit that's under way, whose header may yet be taken back.
-pub fn read(path: Path) -> Snapshot {
+pub fn read_image(path: Path) -> Image {
   claim never uses files except [files.read, io.File.lock]
-  claim before io.File.read_all(file, _) { io.File.lock(file, _, _) returned _ }
-  claim before io.File.read_all(file, _) { was_named_when_locked(path, file) }
-  claim if succeeds { io.File.read_all returned result.image.bytes }
+  claim before io.File.read_exact(file, _, _) { io.File.lock(file, _, _) returned _ }
+  claim before io.File.read_exact(file, _, _) { was_named_when_locked(path, file) }
+  claim if succeeds { image_of.calls.size == 1 and image_of returned result }
 
   for _ in 0..max_opens {
     file = io.open(path)
     file.lock(shared: true)
-    if has_name(file, path) { return snapshot_of(file) }
+    if has_name(file, path) { return image_of(file) }
   }
 
   fail io.error(path, :changed)
 }
 
-fn snapshot_of(file: io.File) -> Snapshot {
+// Each page is read by itself, and only once. A longer read wouldn't say which page had failed, and
+// a second try could hide an error that passes.
+fn image_of(file: io.File) -> Image {
+  claim never uses files except [io.File.stat, io.File.size, io.File.read_exact]
+
+  // The pages that are listed are just those whose reads failed.
+  claim if succeeds {
+    (every io.File.read_exact(_, at, _) failed _ { result.unreadable.has(at / page_size) })
+      and every page in result.unreadable {
+        any io.File.read_exact(_, at, _) failed _ { at == page * page_size }
+      }
+  }
+
+  claim if succeeds { result.unreadable.is_sorted() }
+
+  // All the rest is what the file holds.
+  claim every contents: List<u8> {
+    if succeeds and io.holds(file.name, contents) {
+      result.agrees_with(contents) and result.bytes.size == contents.size
+    }
+  }
+
   kind = file.stat().kind
   if kind is not :file {
     fail file.error(if kind is :folder { :is_folder } else { :not_file })
   }
 
-  image = Image { bytes: file.read_all() }
-  recovered = recovery.recover(image)
-  Snapshot { image, recovered }
+  size = file.size()
+  var image = Image { bytes: [] }
+  image.bytes.reserve(size)
+  for page in 0..size.ceil_div(page_size) {
+    invariant image.bytes.size == min(page * page_size, size)
+    invariant every contents: List<u8> {
+      if io.holds(file.name, contents) { image.agrees_with(contents) }
+    }
+
+    at = page * page_size
+    length = min(page_size, size - at)
+    found = file.read_exact(at, length) catch _ {
+      image.unreadable.push(page)
+      image.bytes.grow_by(length, 0)
+      continue
+    }
+
+    bytes = found else break  // A program that didn't take the lock has cut the file short.
+    image.bytes.extend(bytes)
+  }
+
+  image
 }
 
 // The right to make one commit. It holds the file's lock, so its snapshot stays current.
 pub type Editor { path: Path, file: io.File, pub readonly snapshot: Snapshot }
+  claim @snapshot.image.unreadable.is_empty()
+
+// An edit doesn't take these for damage. The error may pass, and an edit after a needless fallback
+// would discard a confirmed one.
+pub data Unreadable { pages: List<Int> }
 
 pub type CommitFailure =
   | not_saved(io.Error)
@@ -83,18 +136,21 @@ pub type CommitFailure =
 pub fn open_to_edit(path: Path) -> Editor {
   claim never uses files except [files.read, io.File.lock, io.open_to_write]
   claim before io.File.lock(_, _, is_shared) { not is_shared }
-  claim before io.File.read_all(file, _) { io.File.lock(file, _, _) returned _ }
-  claim before io.File.read_all(file, _) { was_named_when_locked(path, file) }
-  claim if succeeds {
-    io.File.read_all(result.file, _) returned result.snapshot.image.bytes
+  claim before io.File.read_exact(file, _, _) { io.File.lock(file, _, _) returned _ }
+  claim before io.File.read_exact(file, _, _) { was_named_when_locked(path, file) }
+  claim if succeeds { image_of(result.file) returned result.snapshot.image }
+  claim if succeeds { io.File.read_exact never failed }
+  claim every image_of(_) returned image {
+    image.unreadable.is_empty() or fails Unreadable { pages: image.unreadable }
   }
 
   for _ in 0..max_opens {
     file = io.open_to_write(path, create: false)
     file.lock()
     if not has_name(file, path) { continue }
-    snapshot = snapshot_of(file)
-    return Editor { path, file, snapshot }
+    image = image_of(file)
+    if not image.unreadable.is_empty() { fail Unreadable { pages: image.unreadable } }
+    return Editor { path, file, snapshot: Snapshot.of(image) }
   }
 
   fail io.error(path, :changed)

@@ -6,6 +6,8 @@ import ./sectors { BadSectors }
 
 with Fs, Disk, FileInfo, FileControl = FakeDisk.new()
 
+fn read(path: Path) -> Snapshot { Snapshot.of(read_image(path)) }
+
 fn save(contents: [u8]) -> Bool {
   _ = open_to_edit("show").commit(contents) catch _ { return false }
   true
@@ -225,11 +227,11 @@ test "disk errors and power cuts in any order lose nothing confirmed" (attempts:
   expect read("show").contents() == saved
 }
 
-test "a read error stops the command, and isn't taken for damage" {
+test "a read error stops an edit, and isn't taken for damage once it has passed" {
   create("show", "one")
   expect save("two")
-  Disk.read_at_yielding.answer_next(:failed(:other))
-  expect read("show") fails io.Error { reason: :other, .. }
+  Disk.read_at.answer_next(:failed(each(:other, :denied, :busy)))
+  expect open_to_edit("show") fails Unreadable { pages: [0] }
   expect read("show").contents() == "two".bytes
 }
 

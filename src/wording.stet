@@ -37,6 +37,16 @@ pub fn commit_failure(failure: CommitFailure) -> Text {
   }
 }
 
+// For example, "the disk can't read pages 2, 6".
+pub fn unreadable(pages: [Int]) -> Text {
+  noun = if pages.size == 1 { "page" } else { "pages" }
+  "the disk can't read {noun} {pages.map(page => "{page}").join(", ")}"
+}
+
+pub fn read_warning(pages: [Int]) -> Text {
+  "warning: {unreadable(pages)}; copy the show to a sound disk"
+}
+
 fn condition(slot: Slot, found: Generation?) -> Text {
   generation = found else return "header {slot.letter} is half-written or damaged"
   subject = "generation {generation.number()} (header {slot.letter})"

@@ -1,0 +1,51 @@
+#!/bin/sh
+# Has the system fail the built program's calls, by strace.
+set -e
+
+if ! strace -o /dev/null true 2> /dev/null; then
+  echo "strace can't run here" > "$SKIP_FILE"
+  exit 0
+fi
+
+# Runs a command, and compares its exit code and all that it prints with standard input.
+expect() {
+  code=0
+  "$@" > out 2> err < /dev/null || code=$?
+  { cat err out; echo "exit $code"; } > printed
+  diff - printed || { echo "from: $*"; exit 1; }
+}
+
+# Fails the given call on the show for the nth time, or with `n+` from then on.
+failing() {
+  call=$1 when=$2
+  shift 2
+  strace -f -o /dev/null -P "$PWD/show" -e "inject=$call:error=EIO:when=$when" "$@"
+}
+
+"$PROGRAM" show init > /dev/null
+"$PROGRAM" show add 1 --fade 3 1=100 > /dev/null
+"$PROGRAM" show add 2 2=50 > /dev/null
+cp show before
+
+# Pages are read one at a time, so the third read is page 2's. Builds differ in the call they use.
+expect failing /^pread 3 "$PROGRAM" show list <<END
+cues: warning: the disk can't read page 2; copy the show to a sound disk
+cue 1  fade 3s  1=100
+cue 2  fade 0s  2=50
+exit 0
+END
+
+expect failing /^pread 3+4 "$PROGRAM" show add 3 <<END
+cues: the edit wasn't saved: the disk can't read pages 2, 6
+exit 1
+END
+cmp before show
+
+# README.md's way to copy a show keeps the pages after a bad sector in their places.
+failing read 3 flock show dd if=show of=copy bs=4096 conv=noerror,sync,fsync 2> err
+grep -q 'error reading' err
+expect "$PROGRAM" copy verify <<END
+current: generation 3 (header A) passes, with 2 cues
+other:   generation 2 (header B) passes
+exit 0
+END
