@@ -5,6 +5,7 @@ import server/scenarios {
 }
 import codec
 import sim
+import tasks
 import ./images
 import ./pages
 import ./plan
@@ -371,6 +372,53 @@ test "a reader never sees an edit that then fails" with scenarios {
     expect failed.exit_code == 1 and run_command(reader) == before
     if seen is some(result) { expect result == before }
     if operation == 40 { expect seen is none }  // So no operation was left out.
+  })
+}
+
+// Holds the show's lock for each of these times in turn, and puts a locked copy in its place
+// between them.
+fn hold_show(times: [Duration]) {
+  var held = io.open_to_write("show")
+  held.lock()
+  for turn, time in times {
+    if turn > 0 {
+      io.save("copy", held.read_all())
+      next = io.open_to_write("copy")
+      next.lock()
+      io.rename("copy", "show")
+      held = next
+    }
+
+    _ = tasks.sleep(time)
+  }
+}
+
+// Runs `scene` just after another program has begun to hold the show.
+fn with_held_show(times: [Duration], scene: fn()) {
+  scenarios.run(
+    main,
+    autostart: false,
+    other_programs: _ => {
+      hold_show(times) catch e { panic("{e}") }
+      0
+    },
+    () => {
+      make_show()
+      _ = scenarios.start_command("", program: "holder")
+      scenarios.wait(100ms)
+      scene()
+    },
+  )
+}
+
+fn wait_notice(name: Str) -> Text {
+  "cues: still waiting for another program to finish with {name}\n"
+}
+
+test "a long wait for the lock is told of in the operator's words" with scenarios {
+  with_held_show([12s], () => {
+    expect run_command("show list")
+      == CommandResult { stdout: both_cues, stderr: wait_notice("show") }
   })
 }
 
