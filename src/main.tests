@@ -5,6 +5,7 @@ import server/scenarios {
 }
 import codec
 import sim
+import system { Disk }
 import tasks
 import ./images
 import ./pages
@@ -420,6 +421,49 @@ test "a long wait for the lock is told of in the operator's words" with scenario
     expect run_command("show list")
       == CommandResult { stdout: both_cues, stderr: wait_notice("show") }
   })
+}
+
+// Checks that the command says nothing for 10 seconds, then the notice, and then nothing more.
+fn expect_to_wait(command: Str, name: Str, time: Duration) -> scenarios.HostProcess {
+  waiting = scenarios.start_command("{name} {command}")
+  scenarios.wait(min(time - 500ms, 9900ms))
+  expect waiting.stderr() == ""
+  if time > 10s {
+    scenarios.wait(300ms)
+    expect waiting.stderr() == wait_notice(name)
+    scenarios.wait(time - 11s)
+    expect waiting.stderr() == wait_notice(name)
+  }
+
+  expect waiting.exit_code() is none
+  waiting
+}
+
+test "any command says once that it has waited 10 seconds, however often the show is replaced"
+    with scenarios {
+  set_time_limit(120s)
+  command = each("list", "verify", "add 3", "change 1", "delete 1")
+  name = each("show", "././show")
+  times = each<List<Duration>>([9s], [4s, 4s], [35s], [6s, 6s], [12s, 12s])
+  total = Duration.from_ms(times.sum(time => time.ms()))
+  with_held_show(times, () => {
+    waiting = expect_to_wait(command, name, total)
+    expect waiting.wait_for_exit(2s) == 0
+    expect waiting.stderr() == if total > 10s { wait_notice(name) } else { "" }
+  })
+}
+
+test "init says the same while it waits for another save of that name" with scenarios {
+  with_tool(() => scenarios.main_host().run_function(() => {
+    folder = io.Folder.open_to_edit(".")
+    :ok(draft) =
+      Disk.draft_in_turn(folder.handle, "show", :nothing, none) else panic("nobody else is saving")
+    waiting = expect_to_wait("init", "show", 35s)
+    expect Disk.unlink(draft) is :done and Disk.close(draft) is :done
+    expect waiting.wait_for_exit(2s) == 0
+    expect waiting.stderr() == wait_notice("show")
+    expect waiting.stdout() == "created an empty cue stack\n"
+  }))
 }
 
 // There are few cues and channels, so that steps often name the same ones. As text, 10 would sort
