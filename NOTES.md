@@ -30,8 +30,9 @@ None.
   edit then says only that, even if the file would have fallen back or been refused.
 - If both headers pass with the same generation, A is current.
 - If the newest generation's pages pass but don't hold a cue stack, the file is refused, with no fallback.
-- A command waits for the file's lock for as long as another's edit takes. After 10 seconds it says
-  so on standard error, and goes on waiting.
+- A command waits for the file's lock for as long as another's edit takes, and `init` waits for
+  another save of the same name. After 10 seconds in all, it says once on standard error that it's
+  "still waiting for another program to finish with" the name as given, and goes on waiting.
 - If the file is replaced during that wait, the command uses the one that now has the name. After
   100 replacements in a row it gives up.
 - Edits may go on after a failed sync, at the risks in README.md's Limits.

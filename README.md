@@ -128,7 +128,7 @@ don't rule out a panic or running out of memory.
 - What each command prints past bad sectors: every set of a small show's pages, with errors that last
   and errors that pass. test/faults.sh gives read errors to the built program and to the `dd` above.
 - That the lock makes commands take turns, so that a reader never sees an edit that's then taken back,
-  and no edit is lost when the show is moved under its lock.
+  and no edit is lost when the show is moved under its lock. Also the notice after a 10-second wait.
 - Reading the command line, and the wording of what's printed, against a plain model. Also the exit
   codes, except 102 and 141, which are the runtime's.
 - That an edit writes only the pages near it, that free pages are reused, and that pages which a

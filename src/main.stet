@@ -7,6 +7,7 @@ import ./levels { Assignments }
 import ./plan
 import ./recovery
 import ./store { Snapshot }
+import ./waiting { LongWait }
 import ./wording
 
 // Keeps a show's lighting cues in a crash-safe file.
@@ -41,6 +42,15 @@ data NotCues {}
 
 fn say(message: Str) { io.print_error("cues: {message}") }
 
+// `name` is the file's name as the operator gave it.
+data WaitNotice { name: Text }
+
+WaitNotice is LongWait {
+  fn notice(self) {
+    say("still waiting for another program to finish with {@name}")
+  }
+}
+
 fn stop(exit_code: u8, message: Str) -> u8 {
   io.report(exit_code, "cues: {system.unquoted_line(message)}")
 }
@@ -54,7 +64,7 @@ fn read_show(path: Path) -> Snapshot {
     } else {
       say(wording.read_warning(image.unreadable)) called
     }
-  }
+  } except [LongWait.notice]
 
   claim if succeeds {
     any store.read_image(from) returned image {
@@ -162,7 +172,9 @@ fn run(path: Path, command: Command) -> u8 {
 fn main() -> u8 {
   options = cli.read<Options>("cues") catch e { return cli.report(e) }
   refusing = "refusing to open {options.file.text()}"
-  run(options.file.path(), options.command) catch e {
+  with LongWait = WaitNotice { name: options.file.text() } {
+    run(options.file.path(), options.command)
+  } catch e {
     match e {
       io.Error(error) => stop(exit_failed, error.unquoted())
       cues.Refusal(refusal) => stop(exit_failed, wording.refusal(refusal))

@@ -6,6 +6,7 @@ import ./pages { Image, header_pages, page_size }
 import ./plan
 import ./recovery { Recovered }
 import ./shadow { Write }
+import ./waiting { Waiter }
 
 // The file as it was at one moment. Opening verifies every page, so all of them are in memory.
 pub type Snapshot { image: Image, pub readonly recovered: Recovered }
@@ -32,7 +33,9 @@ pub fn create(path: Path, contents: [u8]) {
     io.save_new(path, plan.first_image(contents).bytes, _) returned _
   }
 
-  io.save_new(path, plan.first_image(contents).bytes)
+  image = plan.first_image(contents)
+  var waiter = Waiter.new()
+  waiter.wait_for(wait => io.save_new(path, image.bytes, wait))
 }
 
 // A lock belongs to a file and not to its name, so a file that's replaced during the wait for it is
@@ -61,9 +64,10 @@ pub fn read_image(path: Path) -> Image {
   claim before io.File.read_exact(file, _, _) { was_named_when_locked(path, file) }
   claim if succeeds { image_of.calls.size == 1 and image_of returned result }
 
+  var waiter = Waiter.new()
   for _ in 0..max_opens {
     file = io.open(path)
-    file.lock(shared: true)
+    waiter.wait_for(wait => file.lock(wait, shared: true))
     if has_name(file, path) { return image_of(file) }
   }
 
@@ -144,9 +148,10 @@ pub fn open_to_edit(path: Path) -> Editor {
     image.unreadable.is_empty() or fails Unreadable { pages: image.unreadable }
   }
 
+  var waiter = Waiter.new()
   for _ in 0..max_opens {
     file = io.open_to_write(path, create: false)
-    file.lock()
+    waiter.wait_for(wait => file.lock(wait))
     if not has_name(file, path) { continue }
     image = image_of(file)
     if not image.unreadable.is_empty() { fail Unreadable { pages: image.unreadable } }

@@ -3,8 +3,15 @@ import system { FakeDisk }
 import tasks
 import ./images { noise }
 import ./sectors { BadSectors }
+import ./waiting { LongWait }
 
-with Fs, Disk, FileInfo, FileControl = FakeDisk.new()
+data NoNotice {}
+
+NoNotice is LongWait {
+  fn notice(self) { panic("no test here waits that long") }
+}
+
+with Fs, Disk, FileInfo, FileControl = FakeDisk.new(), LongWait = NoNotice {}
 
 fn read(path: Path) -> Snapshot { Snapshot.of(read_image(path)) }
 
