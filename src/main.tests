@@ -345,7 +345,9 @@ test "a failed sync is reported, and the file is still usable" with scenarios {
     failed = run_command("show add 3")
     set_disk_fault(:ok)
     expect failed.exit_code == 1 and failed.stdout == ""
-    expect failed.stderr.contains(if good_syncs < 3 { "wasn't saved" } else { "may or may not" })
+    outcome = if good_syncs < 3 { "wasn't saved" } else { "may or may not have been saved" }
+    expect failed.stderr.lines().size == 1
+    expect failed.stderr.starts_with("cues: the edit {outcome}: ")
     expect run_command("show list") == printed(both_cues)
 
     expect run_command("show add 4").exit_code == 0

@@ -41,6 +41,11 @@ exit 1
 END
 cmp before show
 
+expect failing /sync 1 "$PROGRAM" show add 3 <<END
+cues: the edit wasn't saved: show: the system reported an error
+exit 1
+END
+
 # README.md's way to copy a show keeps the pages after a bad sector in their places.
 failing read 3 flock show dd if=show of=copy bs=4096 conv=noerror,sync,fsync 2> err
 grep -q 'error reading' err
