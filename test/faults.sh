@@ -54,3 +54,35 @@ current: generation 3 (header A) passes, with 2 cues
 other:   generation 2 (header B) passes
 exit 0
 END
+
+# Fails each of a command's calls of one kind in turn: once, and then from there on. Every time, the
+# command has to fail with one line of its own. Any further arguments are for strace.
+fail_each() {
+  call=$1 command=$2
+  shift 2
+  for onward in '' +; do
+    nth=1
+    while :; do
+      rm -f new
+      cat before before > show  # The spare pages give an edit something to cut off.
+      code=0
+      strace -f -o trace -e "inject=$call:error=EIO:when=$nth$onward" "$@" "$PROGRAM" $command \
+        > out 2> err || code=$?
+      grep -v ' close(' trace | grep -q INJECTED || break
+      if [ $code != 1 ] || [ -s out ] || [ "$(wc -l < err)" != 1 ] || ! grep -q '^cues: ' err; then
+        echo "$command, with $call $nth$onward failing $*: exit $code: $(cat out err)"
+        exit 1
+      fi
+      nth=$((nth + 1))
+    done
+    [ $nth -gt 1 ] || { echo "$command made no call of $call"; exit 1; }
+  done
+}
+
+for call in /^pwrite /sync; do fail_each $call 'new init'; done
+for call in /^pwrite /sync ftruncate; do
+  fail_each $call 'show add 3'
+
+  # A network disk may report the error again as the file is closed.
+  fail_each $call 'show add 3' -P "$PWD/show" -e inject=close:error=EIO
+done
