@@ -1,7 +1,9 @@
 # Notes
 
 ## Open questions
-None.
+- **Is lost output a "failed write"?** After a failed write or sync, I'm to see only lines that begin
+  with `cues:`. Here that's taken to mean the show's. If standard output can't be written, the runtime
+  still says "The program couldn't write its standard output.", and exits with 101.
 
 ## Rules that must always hold
 1. Whenever the program is killed, my edit is either all there or not there at all.
@@ -35,6 +37,7 @@ None.
   "still waiting for another program to finish with" the name as given, and goes on waiting.
 - If the file is replaced during that wait, the command uses the one that now has the name. After
   100 replacements in a row it gives up.
+- After a failed write or sync of the show, every line that's printed begins with `cues:`.
 - Edits may go on after a failed sync, at the risks in README.md's Limits.
 - If writing or syncing the new header fails, the old one is put back. If that fails too, the message
   says that the edit may or may not have been saved. `list` tells which for now, but the disk may

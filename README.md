@@ -127,6 +127,8 @@ don't rule out a panic or running out of memory.
   garble torn pages. test/kill.py sends the built program 400 real kills, and reads the file for itself.
 - What each command prints past bad sectors: every set of a small show's pages, with errors that last
   and errors that pass. test/faults.sh gives read errors to the built program and to the `dd` above.
+- That a failed write or sync of the show brings only the program's own line. test/faults.sh fails
+  each in turn, and is skipped where strace can't run.
 - That the lock makes commands take turns, so that a reader never sees an edit that's then taken back,
   and no edit is lost when the show is moved under its lock. Also the notice after a 10-second wait.
 - Reading the command line, and the wording of what's printed, against a plain model. Also the exit

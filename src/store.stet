@@ -180,6 +180,7 @@ pub fn Editor.commit(take self, contents: [u8]) -> u64 {
     io.File.sync,
     io.sync_parent,
     io.open_to_write,
+    close,
   ]
   claim before write_durably(_, writes) {
     every write in writes { may_overwrite(recovered, write.page) }
@@ -251,6 +252,28 @@ pub fn Editor.commit(take self, contents: [u8]) -> u64 {
     write_header never called or (write_header.calls.size == 2 and last write_header returned _)
   }
 
+  // However it ends, the file is closed, and its lock is held until nothing is left to change.
+  claim close(old @file) called
+  claim before write_durably(_, _) { not close called }
+  claim before io.File.resize(_, _) { not close called }
+
+  generation = @write_generation(contents) catch e {
+    close(take @file)
+    fail e
+  }
+
+  close(take @file)
+  generation
+}
+
+// If a file is just dropped and closing it fails, as it does after a failed sync, the runtime
+// prints a notice for programmers. That failure is no news: each write has been synced, or
+// reported.
+fn close(take file: io.File) {
+  file.close() catch _ {}
+}
+
+fn Editor.write_generation(self, contents: [u8]) -> u64 {
   next = plan.next_generation(@snapshot.image, @snapshot.recovered, contents)
   {
     @prepare(next.used_pages)
@@ -292,9 +315,16 @@ fn sync_name(path: Path) {
 fn Editor.restore_header(self, slot: Slot) {
   // After a failed sync, the first handle refuses every write. It still holds the lock.
   file = io.open_to_write(@path, create: false)
-  if not file.stat().is_same_file(@file.stat()) { fail file.error(:changed) }
   bytes = pages.page_at(@snapshot.image, slot.page) else panic("the headers come before the table")
-  write_header(file, slot, bytes)
+  {
+    if not file.stat().is_same_file(@file.stat()) { fail file.error(:changed) }
+    write_header(file, slot, bytes)
+  } catch e {
+    close(file)
+    fail e
+  }
+
+  close(file)
 }
 
 fn write_header(file: io.File, slot: Slot, bytes: [u8]) {
