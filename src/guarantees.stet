@@ -133,11 +133,6 @@ proof fn current_survives(image: Image, before: Recovered, after: Image) {
   claim before.current.contents(after) == before.current.contents(image)
   claim every entry in before.current.table.entries { pages.is_unchanged(image, after, entry.page) }
 
-  table = before.current.table
-  prove every link in table.chain {
-    pages.passes(image, link) and plan.is_reached(before, link.page)
-  }
-
   stays_in(image, after, before.current)
 }
 
@@ -145,9 +140,6 @@ proof fn other_survives(image: Image, before: Recovered, after: Image, other: Ge
   require before.is_from(image) and spares(image, before, after) and not lacks_pages(image, before)
   require before.other == other and pages.is_unchanged(image, after, other.slot.page)
   claim other.is_in(after)
-
-  prove every link in other.table.chain { plan.is_reached(before, link.page) }
-  prove every entry in other.table.entries { plan.is_reached(before, entry.page) }
 
   stays_in(image, after, other)
 }
