@@ -37,7 +37,8 @@
   "still waiting for another program to finish with" the name as given, and goes on waiting.
 - If the file is replaced during that wait, the command uses the one that now has the name. After
   100 replacements in a row it gives up.
-- After a failed write or sync of the show, every line that's printed begins with `cues:`.
+- After a failed write or sync of the show, every line that's printed begins with `cues:`. README.md's
+  Limits has one exception, for `init`.
 - Edits may go on after a failed sync, at the risks in README.md's Limits.
 - If writing or syncing the new header fails, the old one is put back. If that fails too, the message
   says that the edit may or may not have been saved. `list` tells which for now, but the disk may

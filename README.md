@@ -81,8 +81,8 @@ src/store.stet is the engine's interface, and stores any bytes. src/cues.stet is
 **Opening**
 - A page counts as unreadable exactly when a read of it failed. The other pages are taken just as the
   file holds them, if nothing changes it meanwhile.
-- `list` and `verify` warn of all the unreadable pages, in rising order, even if they then refuse the
-  file. An edit can't commit once a read has failed. That it names the pages is only tested.
+- `list` and `verify` warn exactly when a page is unreadable, even if they then refuse the file. An
+  edit can't commit once a read has failed. That the messages name every such page is only tested.
 - A table or data page is accepted exactly when it could be read, is all there and matches its
   checksum, and any one changed byte fails that. A header is accepted only if it could be read and
   matches its own, and reads back as written.
@@ -150,6 +150,9 @@ are then lost. Each ends in a warning or a refusal, and each can cost the whole 
   is first filled. This needs no power cut.
 - **The file has just been copied into place,** and the first edit's first sync fails. This needs no
   power cut either.
+
+If `init` meets a disk error and its new file then fails to close too, the runtime adds a line of its
+own about `Disk.close`. It can be ignored.
 
 A program that writes over the show without taking its lock, during an edit, can undo that edit or
 have its own bytes spoiled.

@@ -45,4 +45,12 @@ pub fn decode(page: [u8]) -> Header? {
   Header { generation: fields.load_le64(8), table }
 }
 
-pub fn read(image: Image, slot: Slot) -> Header? { decode(try pages.page_at(image, slot.page)) }
+pub fn read(image: Image, slot: Slot) -> Header? {
+  claim if pages.is_there(image, slot.page) {
+    result == decode(image.bytes[slot.page * page_size..(slot.page + 1) * page_size])
+  } else {
+    result is none
+  }
+
+  decode(try pages.page_at(image, slot.page))
+}
