@@ -1,12 +1,15 @@
 # Notes
 
 ## Open questions
-- **Is lost output a "failed write"?** After a failed write or sync, I'm to see only lines that begin
-  with `cues:`. Here that's taken to mean the show's. If standard output can't be written, the runtime
-  still says "The program couldn't write its standard output.", and exits with 101.
+- **Should a sheet have to mark its end?** A pipe whose writer was killed looks like one that ended,
+  and the last line needs no end. So what arrived is taken for the whole sheet, and if `list` is killed
+  in `list | apply --replace -`, the cues that it hadn't printed are dropped.
+- **Should an empty show's listing load?** It has no edits, so it's refused like any such sheet, and
+  `--replace` with it doesn't empty another show.
 
 ## Rules that must always hold
-1. Whenever the program is killed, my edit is either all there or not there at all.
+1. Whatever is refused or killed, my edit is either all there or not there at all. A range or a
+   whole sheet is one edit, and one generation.
 2. An edit that was confirmed is never lost to a kill.
 3. I get the newest generation whose header, table and every page can be read and pass their
    checksums, whatever has become of the file's other pages, or a refusal if there's none. I'm never
@@ -17,12 +20,24 @@
 6. My cues stay in order, one to a number, and an edit changes only what I named.
 7. Two commands at once act as if one ran after the other.
 8. I'm always told of a page that couldn't be read, and no edit writes anything after meeting one.
+9. Applying a show's listed cues with `--replace` gives exactly those cues.
+10. A move or a copy never loses or overwrites a cue, or alters a fade or a level.
 
 ## Other rules
 - Only `init` creates a file, and it never replaces one. A new file has generations 1 and 0, both empty.
 - `add` refuses a number that's taken, and `change` and `delete` refuse one that isn't there. Naming
   a channel twice in one command is refused too. A refused edit writes nothing.
-- A `change` that alters nothing still commits a generation.
+- A `change`, a `move` or a sheet that alters nothing still commits a generation.
+- `5-5` is a range, so it's confirmed with a count, and refused with "there's no cue from 5 to 5".
+  Whatever reads as one number is one, such as `1e-2`.
+- A move may take the old number of any cue that's moving. Any other taken number refuses it, and any
+  at all refuses a copy. The lowest is named, even if a later cue's number would be too large to hold.
+- A sheet is read to its end, and then its form is checked, before the show is opened. So an unreadable
+  sheet is reported first, then a malformed line or a lack of edits, then any trouble with the show,
+  and then a refused line.
+- In a sheet, a listed cue needs its `fade`, the `s`, and either levels or `blackout`. Any command that
+  isn't one of the five edits is malformed, as is `--help`. A byte-order mark at the start is ignored,
+  and a comment needn't be UTF-8.
 - Opening never repairs. A fallback's warning repeats until the next edit replaces the bad header.
 - An edit may follow a fallback. It warns, builds on the generation that verified, and overwrites the
   damaged one's header, so whatever only the damaged generation held is then gone for good.
@@ -38,11 +53,12 @@
 - If the file is replaced during that wait, the command uses the one that now has the name. After
   100 replacements in a row it gives up.
 - After a failed write or sync of the show, every line that's printed begins with `cues:`. README.md's
-  Limits has one exception, for `init`.
+  Limits has one exception, for `init`. Lost standard output isn't a failed write.
 - Edits may go on after a failed sync, at the risks in README.md's Limits.
 - If writing or syncing the new header fails, the old one is put back. If that fails too, the message
   says that the edit may or may not have been saved. `list` tells which for now, but the disk may
   hold the other answer, so copy the show (README.md, Limits).
 - An unchanged page is rewritten only near an edit, to keep pages half full. The first data page
   holds the count of cues, so `add` and `delete` rewrite it too. On the rare edit that changes that
-  count's length in bytes, every page before the edit is rewritten.
+  count's length in bytes, every page before the edit is rewritten. A range, a move or a sheet may
+  rewrite every page between the first and the last place that it alters.
