@@ -1,5 +1,6 @@
 // The cue stack and the edits to it. This module knows nothing about pages or files.
 import bytes { Bytes }
+import ./selection { Selection }
 
 pub type Thousandths = Decimal(3)
 
@@ -19,14 +20,12 @@ pub type Stack { pub readonly cues: List<Cue> = [] }
 
 Stack is Bytes { is_saved = true }
 
-pub type Refusal = taken(Number) | missing(Number)
+pub type Refusal = taken(Number) | missing(Selection)
 
-pub data Edit { number: Number, action: Action }
-
-pub type Action =
-  | add(fade: Seconds, levels: Levels)
-  | change(fade: Seconds?, levels: Levels)
-  | delete
+pub type Edit =
+  | add(number: Number, fade: Seconds, levels: Levels)
+  | change(named: Selection, fade: Seconds?, levels: Levels)
+  | delete(named: Selection)
 
 pub fn Stack.new() -> Stack { Stack {} }
 
@@ -50,7 +49,34 @@ fn Cue.set_levels(edit self, levels: Levels) {
   }
 }
 
-fn Stack.position(self, number: Number) -> Int? { @cues.find_where(cue => cue.number == number) }
+// Where the cue with this number is, or would go.
+fn Stack.place(self, number: Number) -> Size {
+  claim result <= @cues.size
+  claim every at, cue in @cues { (at < result) == (cue.number < number) }
+
+  @cues.partition_point(cue => cue.number < number)
+}
+
+fn Stack.has(self, number: Number) -> Bool {
+  claim result == @cues.any(cue => cue.number == number)
+
+  @cues.get(@place(number)) is some(cue) and cue.number == number
+}
+
+// Where the named cues start and end.
+fn Stack.span(self, named: Selection) -> (Size, Size) {
+  claim succeeds == @cues.any(cue => named.has(cue.number))
+  claim if fails { fails Refusal.missing(named) }
+  claim if succeeds {
+    result.0 < result.1 <= @cues.size
+      and every at, cue in @cues { (result.0 <= at < result.1) == named.has(cue.number) }
+  }
+
+  start = @place(named.first)
+  end = @cues.partition_point(cue => cue.number <= named.last)
+  if start == end { fail Refusal.missing(named) }
+  (start, end)
+}
 
 pub fn Stack.add(edit self, number: Number, fade: Seconds, levels: Levels) {
   claim fails == (old @cues).any(cue => cue.number == number)
@@ -64,82 +90,84 @@ pub fn Stack.add(edit self, number: Number, fade: Seconds, levels: Levels) {
     }
   }
 
-  if @position(number) is not none { fail Refusal.taken(number) }
+  if @has(number) { fail Refusal.taken(number) }
   var cue = Cue { number, fade, levels: Map() }
   cue.set_levels(levels)
-  at = @cues.find_where(other => other.number > number) else @cues.size
-  @cues.insert(at, cue)
+  @cues.insert(@place(number), cue)
+}
+
+spec fn is_changed(cue: Cue, was: Cue, fade: Seconds?, levels: Levels) -> Bool {
+  cue.number == was.number and cue.fade == (fade else was.fade) and every channel: Channel {
+    cue.level(channel) == (levels.get(channel) else was.level(channel))
+  }
 }
 
 // Changes the fade if one is given, and the named channels.
-pub fn Stack.change(edit self, number: Number, fade: Seconds?, levels: Levels) {
-  claim succeeds == (old @cues).any(cue => cue.number == number)
+pub fn Stack.change(edit self, named: Selection, fade: Seconds?, levels: Levels) {
+  claim succeeds == (old @cues).any(cue => named.has(cue.number))
   claim if fails { identical(self, old self) }
   claim @cues.size == old @cues.size
   claim every at, was in old @cues {
-    if was.number == number {
-      @cues[at].number == number
-        and @cues[at].fade == (fade else was.fade)
-        and every channel: Channel {
-          @cues[at].level(channel) == (levels.get(channel) else was.level(channel))
-        }
+    if named.has(was.number) {
+      is_changed(@cues[at], was, fade, levels)
     } else {
       identical(@cues[at], was)
     }
   }
 
-  at = @position(number) else fail Refusal.missing(number)
-  edit cue = @cues[at]
-  cue.fade = fade else cue.fade
-  cue.set_levels(levels)
+  (start, end) = @span(named)
+  for at in start..end {
+    edit cue = @cues[at]
+    cue.fade = fade else cue.fade
+    cue.set_levels(levels)
+  }
 }
 
-pub fn Stack.delete(edit self, number: Number) {
-  claim succeeds == (old @cues).any(cue => cue.number == number)
+pub fn Stack.delete(edit self, named: Selection) {
+  claim succeeds == (old @cues).any(cue => named.has(cue.number))
   claim if fails { identical(self, old self) }
-  claim every at, was in old @cues {
-    if was.number == number { identical(@cues, (old @cues)[..at] + (old @cues)[at + 1..]) }
+  claim every number: Number {
+    identical(@cue(number), if named.has(number) { none } else { (old self).cue(number) })
   }
 
-  at = @position(number) else fail Refusal.missing(number)
-  _ = @cues.remove(at)
-}
-
-// The cue is the one that the action asks for, given the one that had its number before.
-spec fn is_outcome(action: Action, was: Cue?, cue: Cue?) -> Bool {
-  match action {
-    :add(fade, levels) => cue is some(added)
-      and added.fade == fade
-      and every channel: Channel { added.level(channel) == (levels.get(channel) else 0) }
-    :change(fade, levels) => cue is some(changed)
-      and was is some(before)
-      and changed.fade == (fade else before.fade)
-      and every channel: Channel {
-        changed.level(channel) == (levels.get(channel) else before.level(channel))
-      }
-    :delete => cue is none
-  }
+  (start, end) = @span(named)
+  @cues.remove_range(start, end)
 }
 
 spec fn Stack.cue(self, number: Number) -> Cue? { @cues.first_where(cue => cue.number == number) }
 
-pub fn edited(take stack: Stack, wanted: Edit) -> Stack fails Refusal {
-  spec was = (old stack).cue(wanted.number)
-  claim succeeds == ((was is none) == (wanted.action is :add(_, _)))
-  claim if succeeds { is_outcome(wanted.action, was, result.cue(wanted.number)) }
+spec fn is_allowed(wanted: Edit, stack: Stack) -> Bool {
+  match wanted {
+    :add(number, _, _) => stack.cue(number) is none
+    :change(named, _, _) | :delete(named) => stack.cues.any(cue => named.has(cue.number))
+  }
+}
 
-  // No other cue is lost, changed or brought in.
+// `cue` is what the edit should leave at this number.
+spec fn is_outcome(wanted: Edit, before: Stack, number: Number, cue: Cue?) -> Bool {
+  was = before.cue(number)
+  match wanted {
+    :add(named, fade, levels) if named == number => cue is some(added)
+      and added.fade == fade
+      and every channel: Channel { added.level(channel) == (levels.get(channel) else 0) }
+    :change(named, fade, levels) if named.has(number) and was is some(original) =>
+      cue is some(changed) and is_changed(changed, original, fade, levels)
+    :delete(named) if named.has(number) => cue is none
+    // No other cue is lost, changed or brought in.
+    else => identical(cue, was)
+  }
+}
+
+pub fn edited(take stack: Stack, wanted: Edit) -> Stack fails Refusal {
+  claim succeeds == is_allowed(wanted, old stack)
   claim if succeeds {
-    identical(
-      result.cues.filter(cue => cue.number != wanted.number),
-      (old stack).cues.filter(cue => cue.number != wanted.number),
-    )
+    every number: Number { is_outcome(wanted, old stack, number, result.cue(number)) }
   }
 
-  match wanted.action {
-    :add(fade, levels) => stack.add(wanted.number, fade, levels)
-    :change(fade, levels) => stack.change(wanted.number, fade, levels)
-    :delete => stack.delete(wanted.number)
+  match wanted {
+    :add(number, fade, levels) => stack.add(number, fade, levels)
+    :change(named, fade, levels) => stack.change(named, fade, levels)
+    :delete(named) => stack.delete(named)
   }
 
   stack

@@ -6,6 +6,7 @@ import ./cues { Edit, Number, Seconds, Stack }
 import ./levels { Assignments }
 import ./plan
 import ./recovery
+import ./selection { Selection }
 import ./store { Snapshot }
 import ./waiting { LongWait }
 import ./wording
@@ -16,11 +17,11 @@ data Options { file: cli.File, command: Command }
 type Command =
   | init                                              // create a file with no cues
   | add(number: Number, levels: Assignments, Timing)  // add a cue, with levels such as 12=75
-  // change a cue's fade or some of its levels
-  | change(number: Number, levels: Assignments, Timing)
-  | delete(number: Number)  // delete a cue
-  | list                    // print the cues in playing order
-  | verify                  // check every page of both generations
+  // change the fade or some levels of a cue, or of a range such as 10-19
+  | change(cues: Selection, levels: Assignments, Timing)
+  | delete(cues: Selection)  // delete a cue or a range
+  | list                     // print the cues in playing order
+  | verify                   // check every page of both generations
 
 data Timing {
   fade: Seconds?,  // the fade time, which is 0 for a new cue unless it's given
@@ -29,8 +30,8 @@ data Timing {
 Options is cli.Cli { file as "FILE", command as "COMMAND" }
 Timing is cli.Cli { fade as "--fade SECONDS" }
 
-// The store is the only way to a file, and only `edit_cue` changes one.
-claim never uses files except [store.create, read_show, edit_cue]
+// The store is the only way to a file, and only `edit_show` changes one.
+claim never uses files except [store.create, read_show, edit_show]
 
 // A wrong command line exits with 2.
 const exit_failed: u8 = 1
@@ -91,7 +92,7 @@ fn init(path: Path) {
   Console.print("created an empty cue stack")
 }
 
-fn edit_cue(path: Path, wanted: Edit) {
+fn edit_show(path: Path, wanted: Edit) {
   claim never uses files except [store.open_to_edit, store.Editor.commit]
   claim before io.open_to_write(_, may_create, _) { not may_create }
 
@@ -110,16 +111,20 @@ fn edit_cue(path: Path, wanted: Edit) {
   // An edit is confirmed only once it's on the disk.
   claim before Console.print(line) {
     any store.Editor.commit(_, _) returned generation {
-      line == wording.confirmation(wanted, generation)
+      any stack_in(_) returned found {
+        line == wording.confirmation(wording.summary(wanted, found), generation)
+      }
     }
   }
 
   claim if succeeds { store.Editor.commit returned _ }
 
   editor = store.open_to_edit(path)
-  stack = cues.edited(stack_in(editor.snapshot), wanted)
+  found = stack_in(editor.snapshot)
+  done = wording.summary(wanted, found)
+  stack = cues.edited(found, wanted)
   generation = editor.commit(stack.encode())
-  Console.print(wording.confirmation(wanted, generation))
+  Console.print(wording.confirmation(done, generation))
 }
 
 fn list(path: Path) {
@@ -158,10 +163,10 @@ fn run(path: Path, command: Command) -> u8 {
   match command {
     :init => init(path)
     :add(number, given, timing) =>
-      edit_cue(path, Edit { number, action: :add(timing.fade else 0, levels.by_channel(given)) })
-    :change(number, given, timing) =>
-      edit_cue(path, Edit { number, action: :change(timing.fade, levels.by_channel(given)) })
-    :delete(number) => edit_cue(path, Edit { number, action: :delete })
+      edit_show(path, :add(number, timing.fade else 0, levels.by_channel(given)))
+    :change(named, given, timing) =>
+      edit_show(path, :change(named, timing.fade, levels.by_channel(given)))
+    :delete(named) => edit_show(path, :delete(named))
     :list => list(path)
     :verify => return verify(path)
   }

@@ -102,6 +102,31 @@ test "cues are added, changed, deleted and listed" with scenarios {
   })
 }
 
+test "a range is changed or deleted in one generation" with scenarios {
+  with_show(() => {
+    expect run_command("show add 2.001").exit_code == 0
+    expect run_command("show change 1-2 --fade 5 2=0 7=70")
+      == printed("changed 2 cues (generation 5)\n")
+    expect run_command("show change 2-2 8=80") == printed("changed 1 cue (generation 6)\n")
+    outside = "cue 2.001  fade 0s  blackout\n"
+    expect run_command("show list")
+      == printed("cue 1  fade 5s  1=100 7=70\ncue 2  fade 5s  7=70 8=80\n{outside}")
+    expect run_command("show delete 0.5-2") == printed("deleted 2 cues (generation 7)\n")
+    expect run_command("show list") == printed(outside)
+  })
+}
+
+test "an empty or a backward range writes nothing" with scenarios {
+  verb = each("change", "delete")
+  with_show(() => {
+    before = show_bytes()
+    expect run_command("show {verb} 10-19.0") == stopped(1, "there's no cue from 10 to 19")
+    expect run_command("show {verb} 1.5-1.5") == stopped(1, "there's no cue from 1.5 to 1.5")
+    expect run_command("show {verb} 2-1").exit_code == 2
+    expect show_bytes() == before
+  })
+}
+
 test "a refused edit writes nothing" with scenarios {
   with_show(() => {
     before = show_bytes()
@@ -119,7 +144,9 @@ test "a refused edit writes nothing" with scenarios {
 }
 
 test "whatever fails, an edit is complete or absent, and stays once it's confirmed" with scenarios {
-  command = each("add 1.5 7=70", "change 1 --fade 9 2=20", "delete 1")
+  set_time_limit(120s)
+  command =
+    each("add 1.5 7=70", "change 1 --fade 9 2=20", "delete 1", "change 1-2 3=30", "delete 1-2")
   with_show(() => check_all_or_nothing("show {command}", reads: ["show list"]))
 }
 

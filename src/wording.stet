@@ -1,7 +1,8 @@
 // What the operator reads.
-import ./cues { Cue }
+import ./cues { Cue, Edit, Stack }
 import ./header { Slot }
 import ./recovery { Generation, NothingVerifies, Recovered }
+import ./selection { Selection }
 import ./store { CommitFailure }
 
 pub fn number(value: cues.Number) -> Text { value.text().without_trailing_zeros() }
@@ -13,20 +14,31 @@ pub fn cue_line(cue: Cue) -> Text {
   "cue {number(cue.number)}  fade {cue.fade.text().without_trailing_zeros()}s  {look}"
 }
 
-pub fn confirmation(made: cues.Edit, generation: u64) -> Text {
-  done = match made.action {
-    :add(_, _) => "added"
-    :change(_, _) => "changed"
-    :delete => "deleted"
-  }
-
-  "{done} cue {number(made.number)} (generation {generation})"
+fn counted(named: Selection, found: Stack) -> Text {
+  found.cues.count(cue => named.has(cue.number)).with_noun("cue", "cues")
 }
+
+fn named_or_counted(named: Selection, found: Stack) -> Text {
+  if named.is_range { counted(named, found) } else { "cue {number(named.first)}" }
+}
+
+// What an edit does to the stack that it finds, as in "deleted 3 cues".
+pub fn summary(wanted: Edit, found: Stack) -> Text {
+  match wanted {
+    :add(cue, _, _) => "added cue {number(cue)}"
+    :change(named, _, _) => "changed {named_or_counted(named, found)}"
+    :delete(named) => "deleted {named_or_counted(named, found)}"
+  }
+}
+
+pub fn confirmation(done: Str, generation: u64) -> Text { "{done} (generation {generation})" }
 
 pub fn refusal(reason: cues.Refusal) -> Text {
   match reason {
     :taken(cue) => "there's already a cue {number(cue)}"
-    :missing(cue) => "there's no cue {number(cue)}"
+    :missing(named) if named.is_range =>
+      "there's no cue from {number(named.first)} to {number(named.last)}"
+    :missing(named) => "there's no cue {number(named.first)}"
   }
 }
 
