@@ -20,12 +20,19 @@ pub type Stack { pub readonly cues: List<Cue> = [] }
 
 Stack is Bytes { is_saved = true }
 
-pub type Refusal = taken(Number) | missing(Selection)
+pub type Refusal =
+  | taken(Number)
+  | missing(Selection)
+  | too_large(Number)  // this cue's new number couldn't be held
 
 pub type Edit =
   | add(number: Number, fade: Seconds, levels: Levels)
   | change(named: Selection, fade: Seconds?, levels: Levels)
   | delete(named: Selection)
+  | renumber(named: Selection, to: Number, originals: Originals)
+
+// A move drops the cues that it renumbers from their old places, and a copy keeps them.
+pub type Originals = dropped | kept
 
 pub fn Stack.new() -> Stack { Stack {} }
 
@@ -134,12 +141,49 @@ pub fn Stack.delete(edit self, named: Selection) {
   @cues.remove_range(start, end)
 }
 
+// Moves or copies the named cues, so that the selection starts at `to`.
+pub fn Stack.renumber(edit self, named: Selection, to: Number, originals: Originals) {
+  claim if fails { identical(self, old self) }
+
+  (start, end) = @span(named)
+  var arriving = List<Cue>()
+  for cue in @cues[start..end] {
+    number = to.checked_add(cue.number - named.first) else fail Refusal.too_large(cue.number)
+    is_vacated = originals is :dropped and named.has(number)
+    if @has(number) and not is_vacated { fail Refusal.taken(number) }
+    arriving.push(Cue { ..cue, number })
+  }
+
+  if originals is :dropped { @cues.remove_range(start, end) }
+  @cues.append(arriving)
+  @cues.sort_by(cue => cue.number)
+}
+
 spec fn Stack.cue(self, number: Number) -> Cue? { @cues.first_where(cue => cue.number == number) }
+
+// Renumbering takes this cue to that number.
+spec fn lands_on(cue: Cue, named: Selection, to: Number, number: Number) -> Bool {
+  named.has(cue.number) and number.units == cue.number.units + to.units - named.first.units
+}
+
+// This cue still has its number after the renumbering.
+spec fn stays(cue: Cue, named: Selection, originals: Originals) -> Bool {
+  originals is :kept or not named.has(cue.number)
+}
 
 spec fn is_allowed(wanted: Edit, stack: Stack) -> Bool {
   match wanted {
     :add(number, _, _) => stack.cue(number) is none
     :change(named, _, _) | :delete(named) => stack.cues.any(cue => named.has(cue.number))
+    :renumber(named, to, originals) => stack.cues.any(cue => named.has(cue.number))
+      and every cue in stack.cues {
+        if named.has(cue.number) {
+          cue.number.units + to.units - named.first.units <= Int.max_value()
+            and not any other in stack.cues {
+              stays(other, named, originals) and lands_on(cue, named, to, other.number)
+            }
+        }
+      }
   }
 }
 
@@ -153,6 +197,10 @@ spec fn is_outcome(wanted: Edit, before: Stack, number: Number, cue: Cue?) -> Bo
     :change(named, fade, levels) if named.has(number) and was is some(original) =>
       cue is some(changed) and is_changed(changed, original, fade, levels)
     :delete(named) if named.has(number) => cue is none
+    :renumber(named, to, _)
+      if before.cues.first_where(each => lands_on(each, named, to, number)) is some(original) =>
+        identical(cue, some(Cue { ..original, number }))
+    :renumber(named, _, :dropped) if named.has(number) => cue is none
     // No other cue is lost, changed or brought in.
     else => identical(cue, was)
   }
@@ -168,6 +216,7 @@ pub fn edited(take stack: Stack, wanted: Edit) -> Stack fails Refusal {
     :add(number, fade, levels) => stack.add(number, fade, levels)
     :change(named, fade, levels) => stack.change(named, fade, levels)
     :delete(named) => stack.delete(named)
+    :renumber(named, to, originals) => stack.renumber(named, to, originals)
   }
 
   stack

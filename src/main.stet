@@ -19,9 +19,11 @@ type Command =
   | add(number: Number, levels: Assignments, Timing)  // add a cue, with levels such as 12=75
   // change the fade or some levels of a cue, or of a range such as 10-19
   | change(cues: Selection, levels: Assignments, Timing)
-  | delete(cues: Selection)  // delete a cue or a range
-  | list                     // print the cues in playing order
-  | verify                   // check every page of both generations
+  | delete(cues: Selection)            // delete a cue or a range
+  | move(cues: Selection, to: Number)  // renumber a cue or a range, so that it starts at TO
+  | copy(cues: Selection, to: Number)  // do the same, and keep the originals
+  | list                               // print the cues in playing order
+  | verify                             // check every page of both generations
 
 data Timing {
   fade: Seconds?,  // the fade time, which is 0 for a new cue unless it's given
@@ -167,6 +169,8 @@ fn run(path: Path, command: Command) -> u8 {
     :change(named, given, timing) =>
       edit_show(path, :change(named, timing.fade, levels.by_channel(given)))
     :delete(named) => edit_show(path, :delete(named))
+    :move(named, to) => edit_show(path, :renumber(named, to, :dropped))
+    :copy(named, to) => edit_show(path, :renumber(named, to, :kept))
     :list => list(path)
     :verify => return verify(path)
   }

@@ -127,6 +127,50 @@ test "an empty or a backward range writes nothing" with scenarios {
   })
 }
 
+test "cues are moved and copied with their fades and levels" with scenarios {
+  with_show(() => {
+    expect run_command("show move 1-2 2") == printed("moved 2 cues (generation 4)\n")
+    expect run_command("show copy 2 10") == printed("copied 1 cue (generation 5)\n")
+    expect run_command("show move 1.5-5 9") == printed("moved 2 cues (generation 6)\n")
+    expect run_command("show copy 10-19 0") == printed("copied 2 cues (generation 7)\n")
+    expect run_command("show move 10 10") == printed("moved 1 cue (generation 8)\n")
+    expect run_command("show list").stdout.lines() == [
+      "cue 0  fade 3s  1=100",
+      "cue 0.5  fade 0s  2=50",
+      "cue 9.5  fade 3s  1=100",
+      "cue 10  fade 3s  1=100",
+      "cue 10.5  fade 0s  2=50",
+    ]
+  })
+}
+
+const largest_number = "9223372036854775.807"
+
+test "a refused move or copy writes nothing" with scenarios {
+  with_show(() => {
+    expect run_command("show copy 1-2 31").exit_code == 0
+    before = show_bytes()
+    expect run_command("show copy 1-2 2") == stopped(1, "there's already a cue 2")
+    expect run_command("show copy 1 1") == stopped(1, "there's already a cue 1")
+    verb = each("move", "copy")
+    expect run_command("show {verb} 0-9 30") == stopped(1, "there's already a cue 31")
+    expect run_command("show {verb} 31-32 1") == stopped(1, "there's already a cue 1")
+    expect run_command("show {verb} 10-19 50") == stopped(1, "there's no cue from 10 to 19")
+    expect run_command("show {verb} 10 50") == stopped(1, "there's no cue 10")
+    expect run_command("show {verb} 1-2 {largest_number}")
+      == stopped(1, "cue 2 would get a number that's too large to hold")
+    for wrong in ["1", "2-1 5", "1 -1", "1 5-6", "1 5 6"] {
+      expect run_command("show {verb} {wrong}").exit_code == 2
+    }
+
+    expect show_bytes() == before
+
+    // Only the cues have to fit, and not the end of the range.
+    expect run_command("show {verb} 32-{largest_number} {largest_number}").exit_code == 0
+    expect run_command("show list").stdout.ends_with("cue {largest_number}  fade 0s  2=50\n")
+  })
+}
+
 test "a refused edit writes nothing" with scenarios {
   with_show(() => {
     before = show_bytes()
@@ -145,8 +189,15 @@ test "a refused edit writes nothing" with scenarios {
 
 test "whatever fails, an edit is complete or absent, and stays once it's confirmed" with scenarios {
   set_time_limit(120s)
-  command =
-    each("add 1.5 7=70", "change 1 --fade 9 2=20", "delete 1", "change 1-2 3=30", "delete 1-2")
+  command = each(
+    "add 1.5 7=70",
+    "change 1 --fade 9 2=20",
+    "delete 1",
+    "change 1-2 3=30",
+    "delete 1-2",
+    "move 1-2 2",
+    "copy 1-2 1.5",
+  )
   with_show(() => check_all_or_nothing("show {command}", reads: ["show list"]))
 }
 
@@ -321,6 +372,7 @@ table Concurrent | arguments: Str {
   add            | "show add 3 3=30"
   change         | "show change 1 4=40"
   delete         | "show delete 1"
+  move           | "show move 1-2 2"
   list           | "show list"
   verify         | "show verify"
 }

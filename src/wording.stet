@@ -28,6 +28,8 @@ pub fn summary(wanted: Edit, found: Stack) -> Text {
     :add(cue, _, _) => "added cue {number(cue)}"
     :change(named, _, _) => "changed {named_or_counted(named, found)}"
     :delete(named) => "deleted {named_or_counted(named, found)}"
+    :renumber(named, _, :dropped) => "moved {counted(named, found)}"
+    :renumber(named, _, :kept) => "copied {counted(named, found)}"
   }
 }
 
@@ -39,6 +41,7 @@ pub fn refusal(reason: cues.Refusal) -> Text {
     :missing(named) if named.is_range =>
       "there's no cue from {number(named.first)} to {number(named.last)}"
     :missing(named) => "there's no cue {number(named.first)}"
+    :too_large(cue) => "cue {number(cue)} would get a number that's too large to hold"
   }
 }
 
