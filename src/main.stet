@@ -2,38 +2,23 @@
 import cli
 import io
 import system
-import ./cues { Edit, Number, Seconds, Stack }
-import ./levels { Assignments }
+import ./command { Command }
+import ./cues { Stack }
 import ./plan
 import ./recovery
-import ./selection { Selection }
+import ./request { Request }
+import ./sheet { Sheet }
 import ./store { Snapshot }
 import ./waiting { LongWait }
 import ./wording
 
 // Keeps a show's lighting cues in a crash-safe file.
-data Options { file: cli.File, command: Command }
-
-type Command =
-  | init                                              // create a file with no cues
-  | add(number: Number, levels: Assignments, Timing)  // add a cue, with levels such as 12=75
-  // change the fade or some levels of a cue, or of a range such as 10-19
-  | change(cues: Selection, levels: Assignments, Timing)
-  | delete(cues: Selection)            // delete a cue or a range
-  | move(cues: Selection, to: Number)  // renumber a cue or a range, so that it starts at TO
-  | copy(cues: Selection, to: Number)  // do the same, and keep the originals
-  | list                               // print the cues in playing order
-  | verify                             // check every page of both generations
-
-data Timing {
-  fade: Seconds?,  // the fade time, which is 0 for a new cue unless it's given
-}
+data Options { file: cli.File, command: Command<cli.FileOrDash> }
 
 Options is cli.Cli { file as "FILE", command as "COMMAND" }
-Timing is cli.Cli { fade as "--fade SECONDS" }
 
-// The store is the only way to a file, and only `edit_show` changes one.
-claim never uses files except [store.create, read_show, edit_show]
+// The store is the only way to a show, and only `edit_show` changes one.
+claim never uses files except [store.create, read_show, read_sheet, edit_show]
 
 // A wrong command line exits with 2.
 const exit_failed: u8 = 1
@@ -94,7 +79,19 @@ fn init(path: Path) {
   Console.print("created an empty cue stack")
 }
 
-fn edit_show(path: Path, wanted: Edit) {
+// With no path, it reads standard input.
+fn read_sheet(path: Path?) -> Sheet {
+  claim never uses files except [files.read]
+
+  // A sheet is only used once it has been read to its end.
+  claim if succeeds {
+    any io.Reader.read_all(_, _) returned text { sheet.parse(text) returned result }
+  }
+
+  sheet.parse(io.reader_or_stdin(path).read_all())
+}
+
+fn edit_show(path: Path, wanted: Request) {
   claim never uses files except [store.open_to_edit, store.Editor.commit]
   claim before io.open_to_write(_, may_create, _) { not may_create }
 
@@ -106,7 +103,7 @@ fn edit_show(path: Path, wanted: Edit) {
   claim before store.Editor.commit(editor, saved) {
     store.open_to_edit(path) returned editor
       and cues.decode(editor.snapshot.contents()) is some(found)
-      and cues.edited(found, wanted) returns stack
+      and wanted.applied_to(found) returns stack
       and saved == stack.encode()
   }
 
@@ -124,7 +121,7 @@ fn edit_show(path: Path, wanted: Edit) {
   editor = store.open_to_edit(path)
   found = stack_in(editor.snapshot)
   done = wording.summary(wanted, found)
-  stack = cues.edited(found, wanted)
+  stack = wanted.applied_to(found)
   generation = editor.commit(stack.encode())
   Console.print(wording.confirmation(done, generation))
 }
@@ -161,16 +158,12 @@ fn verify(path: Path) -> u8 {
   if snapshot.recovered.is_sound() { 0 } else { exit_damaged }
 }
 
-fn run(path: Path, command: Command) -> u8 {
-  match command {
+fn run(path: Path, typed: Command<cli.FileOrDash>) -> u8 {
+  match typed {
     :init => init(path)
-    :add(number, given, timing) =>
-      edit_show(path, :add(number, timing.fade else 0, levels.by_channel(given)))
-    :change(named, given, timing) =>
-      edit_show(path, :change(named, timing.fade, levels.by_channel(given)))
-    :delete(named) => edit_show(path, :delete(named))
-    :move(named, to) => edit_show(path, :renumber(named, to, :dropped))
-    :copy(named, to) => edit_show(path, :renumber(named, to, :kept))
+    :add(_, _, _) | :change(_, _, _) | :delete(_) | :move(_, _) | :copy(_, _) =>
+      edit_show(path, :single(typed.as_edit() else panic("these commands are edits")))
+    :apply(source) => edit_show(path, :sheet(read_sheet(source.path())))
     :list => list(path)
     :verify => return verify(path)
   }
@@ -187,6 +180,7 @@ fn main() -> u8 {
     match e {
       io.Error(error) => stop(exit_failed, error.unquoted())
       cues.Refusal(refusal) => stop(exit_failed, wording.refusal(refusal))
+      sheet.Problem(problem) => stop(exit_failed, wording.sheet_problem(problem))
       store.Unreadable(failure) => {
         // `stop` would cut a long list of pages short.
         say("the edit wasn't saved: {wording.unreadable(failure.pages)}")

@@ -201,6 +201,56 @@ test "whatever fails, an edit is complete or absent, and stays once it's confirm
   with_show(() => check_all_or_nothing("show {command}", reads: ["show list"]))
 }
 
+test "a sheet's lines act in order, in one generation, even if they alter nothing" with scenarios {
+  with_show(() => {
+    expect run_command("show apply -", input: "add 3\nmove 3 4\ndelete 4")
+      == printed("applied 3 edits (generation 4)\n")
+    expect run_command("show list") == printed(both_cues)
+    write_file("cuts", "# Act two is cut.\ndelete 2-9\n")
+    expect run_command("show apply cuts") == printed("applied 1 edit (generation 5)\n")
+    expect run_command("show list") == printed(first_cue)
+  })
+}
+
+test "a sheet that's malformed, refused, unreadable or empty writes nothing" with scenarios {
+  with_show(() => {
+    before = show_bytes()
+    refused = "delete 1\n\nchange 9\nadd 2\n"
+    expect run_command("show apply -", input: refused) == stopped(1, "line 3: there's no cue 9")
+
+    // These are found before the show is opened, so they come first even if there's none.
+    show = each("show", "missing")
+    expect run_command("{show} apply -", input: "{refused}ad 5\nlist\n")
+      == stopped(1, "line 5: unknown command ad. Did you mean add?")
+    expect run_command("{show} apply -", input: "# add 3\n") == stopped(1, "the sheet has no edits")
+    expect run_command("{show} apply act1") == stopped(1, "act1: no such file or folder")
+    expect run_command("{show} apply .") == stopped(1, ".: it's a folder")
+    expect show_bytes() == before
+  })
+}
+
+test "whatever fails, a sheet is complete or absent" with scenarios {
+  set_time_limit(120s)
+  with_show(() => {
+    // The comment makes the sheet take several reads.
+    write_file("act1", "copy 1-2 11\n#{"-".repeat(20_000)}\ndelete 1\nchange 2-11 7=70\n")
+    check_all_or_nothing("show apply act1", reads: ["show list"])
+  })
+}
+
+test "a slow sheet holds up no other command, and acts on what they left" with scenarios {
+  with_show(() => {
+    slow = scenarios.start_command("show apply -")
+    slow.type_text("delete 2-3\n")
+    scenarios.wait(30s)
+    expect run_command("show add 3") == printed("added cue 3 (generation 4)\n")
+    slow.close_input()
+    expect slow.wait_for_exit(2s) == 0
+    expect slow.stdout() == "applied 1 edit (generation 5)\n" and slow.stderr() == ""
+    expect run_command("show list") == printed(first_cue)
+  })
+}
+
 test "a damaged newest generation falls back, and the next edit replaces it" with scenarios {
   with_show(() => {
     damage(6)

@@ -2,7 +2,9 @@
 import ./cues { Cue, Edit, Stack }
 import ./header { Slot }
 import ./recovery { Generation, NothingVerifies, Recovered }
+import ./request { Request }
 import ./selection { Selection }
+import ./sheet
 import ./store { CommitFailure }
 
 pub fn number(value: cues.Number) -> Text { value.text().without_trailing_zeros() }
@@ -22,14 +24,21 @@ fn named_or_counted(named: Selection, found: Stack) -> Text {
   if named.is_range { counted(named, found) } else { "cue {number(named.first)}" }
 }
 
-// What an edit does to the stack that it finds, as in "deleted 3 cues".
-pub fn summary(wanted: Edit, found: Stack) -> Text {
+fn edit_summary(wanted: Edit, found: Stack) -> Text {
   match wanted {
     :add(cue, _, _) => "added cue {number(cue)}"
     :change(named, _, _) => "changed {named_or_counted(named, found)}"
     :delete(named) => "deleted {named_or_counted(named, found)}"
     :renumber(named, _, :dropped) => "moved {counted(named, found)}"
     :renumber(named, _, :kept) => "copied {counted(named, found)}"
+  }
+}
+
+// What a command does to the stack that it finds, as in "deleted 3 cues".
+pub fn summary(wanted: Request, found: Stack) -> Text {
+  match wanted {
+    :single(only) => edit_summary(only, found)
+    :sheet(edits) => "applied {edits.lines.size.with_noun("edit", "edits")}"
   }
 }
 
@@ -42,6 +51,14 @@ pub fn refusal(reason: cues.Refusal) -> Text {
       "there's no cue from {number(named.first)} to {number(named.last)}"
     :missing(named) => "there's no cue {number(named.first)}"
     :too_large(cue) => "cue {number(cue)} would get a number that's too large to hold"
+  }
+}
+
+pub fn sheet_problem(problem: sheet.Problem) -> Text {
+  match problem {
+    :malformed(line, reason) => "line {line}: {reason}"
+    :refused(line, reason) => "line {line}: {refusal(reason)}"
+    :no_edits => "the sheet has no edits"
   }
 }
 

@@ -1,0 +1,36 @@
+// What the operator types after FILE, on the command line or in a sheet.
+import cli
+import ./cues { Edit, Number, Seconds }
+import ./levels { Assignments }
+import ./selection { Selection }
+
+// `Name` is the type of a sheet's name, which can be a file only on the command line.
+pub type Command<Name> =
+  | init                                              // create a file with no cues
+  | add(number: Number, levels: Assignments, Timing)  // add a cue, with levels such as 12=75
+  // change the fade or some levels of a cue, or of a range such as 10-19
+  | change(cues: Selection, levels: Assignments, Timing)
+  | delete(cues: Selection)  // delete a cue or a range
+  | move(cues: Selection, to: Number)  // renumber a cue or a range, so that it starts at TO
+  | copy(cues: Selection, to: Number)  // copy a cue or a range, so that the copy starts at TO
+  | apply(sheet: Name)  // make all of a text file's edits at once, or with - standard input's
+  | list  // print the cues in playing order
+  | verify  // check every page of both generations
+
+pub data Timing {
+  fade: Seconds?,  // the fade time, which is 0 for a new cue unless it's given
+}
+
+pub Command<Name: cli.Cli> is cli.Cli
+pub Timing is cli.Cli { fade as "--fade SECONDS" }
+
+pub fn Command.as_edit(self) -> Edit? {
+  match self {
+    :add(number, given, timing) => Edit.add(number, timing.fade else 0, levels.by_channel(given))
+    :change(named, given, timing) => Edit.change(named, timing.fade, levels.by_channel(given))
+    :delete(named) => Edit.delete(named)
+    :move(named, to) => Edit.renumber(named, to, :dropped)
+    :copy(named, to) => Edit.renumber(named, to, :kept)
+    :init | :apply(_) | :list | :verify => none
+  }
+}

@@ -1,0 +1,12 @@
+// All that one command does to the cues, which becomes one generation.
+import ./cues { Edit, Stack }
+import ./sheet { Sheet }
+
+pub type Request = single(Edit) | sheet(Sheet)
+
+pub fn Request.applied_to(self, take found: Stack) -> Stack {
+  match self {
+    :single(wanted) => cues.edited(found, wanted)
+    :sheet(edits) => edits.applied_to(found)
+  }
+}

@@ -1,0 +1,55 @@
+// A text of edits, one to a line, which are made together or not at all.
+import cli
+import ./command { Command }
+import ./cues { Edit, Refusal, Stack }
+
+// Lines count from 1, including those that are ignored.
+pub data Line { number: Int, wanted: Edit }
+
+pub data Sheet { lines: List<Line> }
+
+pub type Problem =
+  | malformed(line: Int, reason: Text)
+  | refused(line: Int, reason: Refusal)
+  | no_edits
+
+data Malformed { reason: Text }
+
+const separators = ascii_set(" \t")
+
+pub fn parse(text: [u8]) -> Sheet fails Problem {
+  // A byte that isn't UTF-8 does no harm in a comment, and anywhere else it spoils its word.
+  decoded = text.utf8_lossy()
+  var lines = List<Line>()
+  for index, line in decoded.lines() {
+    (content, _) = line.cut('#')
+    words = content.split_in(separators).filter(word => not word.is_empty())
+    if words.is_empty() { continue }
+    number = index + 1
+    wanted = parse_command(words) catch e { fail Problem.malformed(number, e.reason) }
+    lines.push(Line { number, wanted })
+  }
+
+  if lines.is_empty() { fail Problem.no_edits }
+  Sheet { lines }
+}
+
+fn parse_command(words: [Str]) -> Edit fails Malformed {
+  // Asking for help is no more an edit than `list` is.
+  not_an_edit = "expected add, change, delete, move or copy"
+  typed = cli.parse<Command<Text>>("cues", words) catch e {
+    if e.reason is :help { fail Malformed { reason: not_an_edit } }
+    fail Malformed { reason: "{e}".trim_prefix("cues: ") }
+  }
+
+  typed.as_edit() else fail Malformed { reason: not_an_edit }
+}
+
+// Each line acts on what the last one left.
+pub fn Sheet.applied_to(self, take stack: Stack) -> Stack fails Problem {
+  for line in @lines {
+    stack = cues.edited(stack, line.wanted) catch e { fail Problem.refused(line.number, e) }
+  }
+
+  stack
+}
