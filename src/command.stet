@@ -10,17 +10,22 @@ pub type Command<Name> =
   | add(number: Number, levels: Assignments, Timing)  // add a cue, with levels such as 12=75
   // change the fade or some levels of a cue, or of a range such as 10-19
   | change(cues: Selection, levels: Assignments, Timing)
-  | delete(cues: Selection)  // delete a cue or a range
+  | delete(cues: Selection)            // delete a cue or a range
   | move(cues: Selection, to: Number)  // renumber a cue or a range, so that it starts at TO
   | copy(cues: Selection, to: Number)  // copy a cue or a range, so that the copy starts at TO
-  | apply(sheet: Name)  // make all of a text file's edits at once, or with - standard input's
-  | list  // print the cues in playing order
-  | verify  // check every page of both generations
+  | apply(sheet: Name, Loading)        // make a text file's edits at once (- is standard input)
+  | list                               // print the cues in playing order
+  | verify                             // check every page of both generations
 
 pub data Timing {
   fade: Seconds?,  // the fade time, which is 0 for a new cue unless it's given
 }
 
+pub data Loading {
+  replace: Bool,  // start from an empty stack
+}
+
+pub Loading is cli.Cli
 pub Command<Name: cli.Cli> is cli.Cli
 pub Timing is cli.Cli { fade as "--fade SECONDS" }
 
@@ -31,6 +36,6 @@ pub fn Command.as_edit(self) -> Edit? {
     :delete(named) => Edit.delete(named)
     :move(named, to) => Edit.renumber(named, to, :dropped)
     :copy(named, to) => Edit.renumber(named, to, :kept)
-    :init | :apply(_) | :list | :verify => none
+    :init | :apply(_, _) | :list | :verify => none
   }
 }

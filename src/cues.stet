@@ -11,6 +11,8 @@ pub type Channel = Int where it >= 1
 pub type Percent = u8 where it <= 100
 pub type Levels = Map<Channel, Percent>
 
+pub fn read_number(text: Str) -> Number? { Number.of(try Thousandths.read(text)) }
+
 // One lighting look. A channel that isn't in `levels` is dark.
 pub data Cue { number: Number, fade: Seconds, levels: Levels }
 
@@ -27,6 +29,7 @@ pub type Refusal =
 
 pub type Edit =
   | add(number: Number, fade: Seconds, levels: Levels)
+  | set(number: Number, fade: Seconds, levels: Levels)  // add a cue, or replace all of it
   | change(named: Selection, fade: Seconds?, levels: Levels)
   | delete(named: Selection)
   | renumber(named: Selection, to: Number, originals: Originals)
@@ -98,9 +101,15 @@ pub fn Stack.add(edit self, number: Number, fade: Seconds, levels: Levels) {
   }
 
   if @has(number) { fail Refusal.taken(number) }
+  @set(number, fade, levels)
+}
+
+// Nothing is left of any cue that had this number.
+pub fn Stack.set(edit self, number: Number, fade: Seconds, levels: Levels) {
   var cue = Cue { number, fade, levels: Map() }
   cue.set_levels(levels)
-  @cues.insert(@place(number), cue)
+  at = @place(number)
+  if @has(number) { @cues[at] = cue } else { @cues.insert(at, cue) }
 }
 
 spec fn is_changed(cue: Cue, was: Cue, fade: Seconds?, levels: Levels) -> Bool {
@@ -174,6 +183,7 @@ spec fn stays(cue: Cue, named: Selection, originals: Originals) -> Bool {
 spec fn is_allowed(wanted: Edit, stack: Stack) -> Bool {
   match wanted {
     :add(number, _, _) => stack.cue(number) is none
+    :set(_, _, _) => true
     :change(named, _, _) | :delete(named) => stack.cues.any(cue => named.has(cue.number))
     :renumber(named, to, originals) => stack.cues.any(cue => named.has(cue.number))
       and every cue in stack.cues {
@@ -191,7 +201,7 @@ spec fn is_allowed(wanted: Edit, stack: Stack) -> Bool {
 spec fn is_outcome(wanted: Edit, before: Stack, number: Number, cue: Cue?) -> Bool {
   was = before.cue(number)
   match wanted {
-    :add(named, fade, levels) if named == number => cue is some(added)
+    :add(named, fade, levels) | :set(named, fade, levels) if named == number => cue is some(added)
       and added.fade == fade
       and every channel: Channel { added.level(channel) == (levels.get(channel) else 0) }
     :change(named, fade, levels) if named.has(number) and was is some(original) =>
@@ -214,6 +224,7 @@ pub fn edited(take stack: Stack, wanted: Edit) -> Stack fails Refusal {
 
   match wanted {
     :add(number, fade, levels) => stack.add(number, fade, levels)
+    :set(number, fade, levels) => stack.set(number, fade, levels)
     :change(named, fade, levels) => stack.change(named, fade, levels)
     :delete(named) => stack.delete(named)
     :renumber(named, to, originals) => stack.renumber(named, to, originals)

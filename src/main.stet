@@ -163,7 +163,7 @@ fn run(path: Path, typed: Command<cli.FileOrDash>) -> u8 {
     :init => init(path)
     :add(_, _, _) | :change(_, _, _) | :delete(_) | :move(_, _) | :copy(_, _) =>
       edit_show(path, :single(typed.as_edit() else panic("these commands are edits")))
-    :apply(source) => edit_show(path, :sheet(read_sheet(source.path())))
+    :apply(source, loading) => edit_show(path, :sheet(read_sheet(source.path()), loading.replace))
     :list => list(path)
     :verify => return verify(path)
   }

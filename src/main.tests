@@ -232,9 +232,63 @@ test "a sheet that's malformed, refused, unreadable or empty writes nothing" wit
 test "whatever fails, a sheet is complete or absent" with scenarios {
   set_time_limit(120s)
   with_show(() => {
-    // The comment makes the sheet take several reads.
-    write_file("act1", "copy 1-2 11\n#{"-".repeat(20_000)}\ndelete 1\nchange 2-11 7=70\n")
-    check_all_or_nothing("show apply act1", reads: ["show list"])
+    write_file("act1", "cue 2 fade 1s 5=55\ncopy 1-2 11\ndelete 2\nchange 1-12 7=70\n")
+    check_all_or_nothing(each("show apply act1", "show apply --replace act1"), reads: ["show list"])
+  })
+}
+
+test "an act is loaded, renumbered and replaced" with scenarios {
+  with_tool(() => {
+    write_file(
+      "act1",
+      "# Act one\ncue 1  fade 3s  1=100 2=50\nadd 2 --fade 1.5 3=80  # sunrise\n\nadd\t2.5 9=9\r\ncue 2.5 fade 0.25s 4=40\ncue 3  fade 0s  blackout",
+    )
+    expect run_command("show init").exit_code == 0
+    expect run_command("show apply act1") == printed("applied 5 edits (generation 2)\n")
+    expect run_command("show move 1-3 2") == printed("moved 4 cues (generation 3)\n")
+    expect run_command("show apply -", input: "delete 2\n# Cue 4 is in the way.\nmove 3-3.5 3.5\n")
+      == stopped(1, "line 3: there's already a cue 4")
+    sheet_text = "copy 1-3.5 11\nchange 12-13 --fade 5 2=0 7=70\ndelete 3.1-4\n"
+    expect run_command("show apply -", input: sheet_text)
+      == printed("applied 3 edits (generation 4)\n")
+    expect run_command("show list") == printed(
+      "cue 2  fade 3s  1=100 2=50\ncue 3  fade 1.5s  3=80\ncue 12  fade 5s  1=100 7=70\ncue 13  fade 5s  3=80 7=70\ncue 13.5  fade 0.25s  4=40\n"
+    )
+    expect run_command("show apply --replace -", input: "cue 12  fade 2s  5=55\nadd 2\n")
+      == printed("applied 2 edits (generation 5)\n")
+    expect run_command("show list") == printed("cue 2  fade 0s  blackout\ncue 12  fade 2s  5=55\n")
+  })
+}
+
+test "replacing needs edits and a show that opens, and warns of a fallback" with scenarios {
+  with_bad_sectors([2], () => {
+    write_file("act1", both_cues)
+    before = show_bytes()
+    expect run_command("show apply --replace -") == stopped(1, "the sheet has no edits")
+    expect run_command("show apply --replace -", input: "delete 1")
+      == stopped(1, "line 1: there's no cue 1")
+    expect run_on_bad_disk("show apply --replace act1")
+      == stopped(1, "the edit wasn't saved: the disk can't read page 2")
+    expect show_bytes() == before
+    expect run_command("other apply --replace act1") == stopped(1, "other: no such file or folder")
+    write_file("other", plan.first_image("the script").bytes)
+    expect run_command("other apply --replace act1").exit_code == 4
+
+    damage(6)
+    replaced = run_command("show apply act1 --replace")
+    expect replaced.stdout == "applied 2 edits (generation 4)\n"
+    expect replaced.stderr.contains("falling back to generation 2")
+    expect run_command("show list") == printed(both_cues)
+  })
+}
+
+test "a sheet that can only be read in part isn't applied" with scenarios {
+  // The show is too short to have this page.
+  with_bad_sectors([40], () => {
+    write_file("act1", "change 1 1=5\n".repeat(20_000))
+    before = show_bytes()
+    expect run_on_bad_disk("show apply act1") == stopped(1, "act1: the system reported an error")
+    expect show_bytes() == before
   })
 }
 
@@ -423,6 +477,7 @@ table Concurrent | arguments: Str {
   change         | "show change 1 4=40"
   delete         | "show delete 1"
   move           | "show move 1-2 2"
+  apply          | "show apply act1"
   list           | "show list"
   verify         | "show verify"
 }
@@ -431,7 +486,10 @@ test "two commands at once act as if one ran after the other" (
   first: Concurrent,
   second: Concurrent,
 ) with scenarios {
-  with_show(() => check_concurrent(first.arguments, second.arguments, reads: ["show list"]))
+  with_show(() => {
+    write_file("act1", "copy 1-3 11\ndelete 2\n")
+    check_concurrent(first.arguments, second.arguments, reads: ["show list"])
+  })
 }
 
 fn wide_look(level: Int) -> Text { List.filled_by(2000, i => "{i + 1}={level}").join(" ") }

@@ -2,11 +2,11 @@
 import ./cues { Edit, Stack }
 import ./sheet { Sheet }
 
-pub type Request = single(Edit) | sheet(Sheet)
+pub type Request = single(Edit) | sheet(edits: Sheet, replaces: Bool)
 
 pub fn Request.applied_to(self, take found: Stack) -> Stack {
   match self {
     :single(wanted) => cues.edited(found, wanted)
-    :sheet(edits) => edits.applied_to(found)
+    :sheet(edits, replaces) => edits.applied_to(if replaces { Stack.new() } else { found })
   }
 }

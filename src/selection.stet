@@ -1,5 +1,5 @@
 // The cues that an edit names: one number, such as 12, or a range, such as 10-19.
-import ./cues { Number, Thousandths }
+import ./cues { Number, read_number }
 
 // Both ends are included. 5-5 has the same cue as 5, but its messages are a range's.
 pub data Selection { first: Number, last: Number, is_range: Bool }
@@ -37,5 +37,3 @@ pub Selection is FromText {
     none
   }
 }
-
-fn read_number(text: Str) -> Number? { Number.of(try Thousandths.read(text)) }

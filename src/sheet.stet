@@ -2,6 +2,7 @@
 import cli
 import ./command { Command }
 import ./cues { Edit, Refusal, Stack }
+import ./levels { Assignment, Assignments }
 
 // Lines count from 1, including those that are ignored.
 pub data Line { number: Int, wanted: Edit }
@@ -26,7 +27,7 @@ pub fn parse(text: [u8]) -> Sheet fails Problem {
     words = content.split_in(separators).filter(word => not word.is_empty())
     if words.is_empty() { continue }
     number = index + 1
-    wanted = parse_command(words) catch e { fail Problem.malformed(number, e.reason) }
+    wanted = parse_edit(words) catch e { fail Problem.malformed(number, e.reason) }
     lines.push(Line { number, wanted })
   }
 
@@ -34,9 +35,35 @@ pub fn parse(text: [u8]) -> Sheet fails Problem {
   Sheet { lines }
 }
 
+fn parse_edit(words: [Str]) -> Edit fails Malformed {
+  if words is ["cue", ..] { parse_listed_cue(words) } else { parse_command(words) }
+}
+
+// For example, "cue 1.5  fade 3s  1=100 2=50".
+fn parse_listed_cue(words: [Str]) -> Edit fails Malformed {
+  ["cue", number_word, "fade", fade_word, _, ..] = words
+    else fail Malformed { reason: "expected cue NUMBER fade SECONDSs, and then levels or blackout" }
+  rule = "must be a number from 0 with at most 3 decimal places"
+  number = cues.read_number(number_word) else fail Malformed { reason: "the cue {rule}" }
+  fade = read_fade(fade_word) else fail Malformed { reason: "the fade {rule}, and then s" }
+  :set(number, fade, parse_look(words[4..]))
+}
+
+fn read_fade(word: Str) -> cues.Seconds? { cues.read_number(try word.strip_suffix("s")) }
+
+fn parse_look(words: [Str]) -> cues.Levels fails Malformed {
+  if words is ["blackout"] { return Map() }
+  given = words.map(word => {
+    Assignment.read(word) else fail Malformed { reason: "a level {Assignment.misfit}" }
+  })
+
+  levels.by_channel(Assignments.of(given)
+    else fail Malformed { reason: "can't name a channel twice" })
+}
+
 fn parse_command(words: [Str]) -> Edit fails Malformed {
   // Asking for help is no more an edit than `list` is.
-  not_an_edit = "expected add, change, delete, move or copy"
+  not_an_edit = "expected add, change, delete, move, copy or cue"
   typed = cli.parse<Command<Text>>("cues", words) catch e {
     if e.reason is :help { fail Malformed { reason: not_an_edit } }
     fail Malformed { reason: "{e}".trim_prefix("cues: ") }

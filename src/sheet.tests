@@ -1,4 +1,5 @@
 import ./selection { Selection }
+import ./wording
 
 fn deletion(line: Int, cue: cues.Number) -> Line {
   Line { number: line, wanted: :delete(Selection.one(cue)) }
@@ -43,7 +44,33 @@ test "a line that isn't an edit, as it would be typed, is malformed" {
   expect parse("add 9\n{line}\nnonsense") fails Problem.malformed(2, _)
 }
 
-test "any bytes give edits or a problem" (text: List<u8>) {
-  found = parse(text) catch _ { return }
-  expect not found.lines.is_empty()
+test "a listed cue has the form that list prints, and follows the rules of add" {
+  rest = each("", "1", "1 fade 3s", "1 1=5", "1 fade 3 1=5", "1 fade s 1=5", "1 --fade 3s 1=5")
+  expect parse("cue {rest}") fails Problem.malformed(1, _)
+  for number in ["-1", "1-2", "0.0001", "x", "9223372036854775.808"] {
+    expect parse("cue {number} fade 3s 1=5") fails Problem.malformed(1, _)
+    expect parse("cue 1 fade {number}s 1=5") fails Problem.malformed(1, _)
+  }
+
+  for look in ["0=5", "1=101", "1=0 01=5", "blackout 1=5", "1=5 blackout", "1=5 --fade 2"] {
+    expect parse("cue 1 fade 3s {look}") fails Problem.malformed(1, _)
+  }
+}
+
+test "a listed cue replaces all of the one that had its number" {
+  stack = parse("add 1 --fade 9 1=10 2=20\ncue 1 fade 0s 2=0 3=30").applied_to(Stack.new())
+  expect stack.cues == [cues.Cue { number: 1, fade: 0, levels: Map.of_pairs([(3, 30)]) }]
+}
+
+test "any show's listing loads as just those cues" (first: cues.Cue, others: List<cues.Cue>) {
+  var show = Stack.new()
+  for cue in others + [first] { show.set(cue.number, cue.fade, cue.levels) }
+  listing = show.cues.map(wording.cue_line).join("\n")
+  expect parse(listing).applied_to(Stack.new()) == show
+}
+
+test "no bytes hide a malformed line, or spoil a comment" (junk: List<u8>) {
+  expect parse(concat([junk, "\nlist"])) fails Problem.malformed(_, _)
+  expect parse(concat(["#", junk.filter(byte => byte != '\n'), "\ndelete 1"])).lines
+    == [deletion(2, 1)]
 }

@@ -27,6 +27,7 @@ fn named_or_counted(named: Selection, found: Stack) -> Text {
 fn edit_summary(wanted: Edit, found: Stack) -> Text {
   match wanted {
     :add(cue, _, _) => "added cue {number(cue)}"
+    :set(cue, _, _) => "set cue {number(cue)}"
     :change(named, _, _) => "changed {named_or_counted(named, found)}"
     :delete(named) => "deleted {named_or_counted(named, found)}"
     :renumber(named, _, :dropped) => "moved {counted(named, found)}"
@@ -38,7 +39,7 @@ fn edit_summary(wanted: Edit, found: Stack) -> Text {
 pub fn summary(wanted: Request, found: Stack) -> Text {
   match wanted {
     :single(only) => edit_summary(only, found)
-    :sheet(edits) => "applied {edits.lines.size.with_noun("edit", "edits")}"
+    :sheet(edits, _) => "applied {edits.lines.size.with_noun("edit", "edits")}"
   }
 }
 
