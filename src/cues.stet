@@ -152,20 +152,59 @@ pub fn Stack.delete(edit self, named: Selection) {
 
 // Moves or copies the named cues, so that the selection starts at `to`.
 pub fn Stack.renumber(edit self, named: Selection, to: Number, originals: Originals) {
+  claim succeeds == is_allowed(:renumber(named, to, originals), old self)
   claim if fails { identical(self, old self) }
+  claim if succeeds { is_renumbering(old self, self, named, to, originals) }
 
   (start, end) = @span(named)
   var arriving = List<Cue>()
-  for cue in @cues[start..end] {
+  for at in start..end {
+    invariant arriving.size == at - start
+    invariant every i, arrival in arriving { is_renumbered(arrival, @cues[start + i], named, to) }
+    invariant every arrival in arriving {
+      every other in @cues {
+        not stays(other, named, originals) or other.number != arrival.number
+      }
+    }
+
+    cue = @cues[at]
     number = to.checked_add(cue.number - named.first) else fail Refusal.too_large(cue.number)
     is_vacated = originals is :dropped and named.has(number)
     if @has(number) and not is_vacated { fail Refusal.taken(number) }
     arriving.push(Cue { ..cue, number })
   }
 
-  if originals is :dropped { @cues.remove_range(start, end) }
+  prove every at in start..end { is_renumbered(arriving[at - start], @cues[at], named, to) }
+  if originals is :dropped { @delete(named) }
+  @merge(arriving)
+}
+
+fn Stack.merge(edit self, take arriving: List<Cue>) {
+  proved require every i in 1..arriving.size { arriving[i - 1].number < arriving[i].number }
+  proved require every arrival in arriving {
+    every cue in @cues { cue.number != arrival.number }
+  }
+
+  claim every was in old @cues {
+    any cue in @cues { identical(cue, was) }
+  }
+
+  claim every was in old arriving {
+    any cue in @cues { identical(cue, was) }
+  }
+
+  claim every cue in @cues {
+    (any was in old @cues { identical(cue, was) })
+      or any was in old arriving { identical(cue, was) }
+  }
+
+  prove @cues.all_distinct(cue => cue.number) and arriving.all_distinct(cue => cue.number)
   @cues.append(arriving)
+  spec unsorted = @cues
+  prove unsorted.all_distinct(cue => cue.number)
   @cues.sort_by(cue => cue.number)
+  proof permutation_distinct(@cues, unsorted, cue => cue.number)
+  prove every i in 1..@cues.size { @cues[i - 1].number != @cues[i].number }
 }
 
 spec fn Stack.cue(self, number: Number) -> Cue? { @cues.first_where(cue => cue.number == number) }
@@ -175,9 +214,38 @@ spec fn lands_on(cue: Cue, named: Selection, to: Number, number: Number) -> Bool
   named.has(cue.number) and number.units == cue.number.units + to.units - named.first.units
 }
 
+spec fn is_renumbered(cue: Cue, was: Cue, named: Selection, to: Number) -> Bool {
+  lands_on(was, named, to, cue.number)
+    and cue.fade == was.fade
+    and identical(cue.levels, was.levels)
+}
+
 // This cue still has its number after the renumbering.
 spec fn stays(cue: Cue, named: Selection, originals: Originals) -> Bool {
   originals is :kept or not named.has(cue.number)
+}
+
+// No cue is lost or overwritten, each has the fade and levels that it had, and there are no others.
+spec fn is_renumbering(
+  before: Stack,
+  after: Stack,
+  named: Selection,
+  to: Number,
+  originals: Originals,
+) -> Bool {
+  (every was in before.cues {
+    (if stays(was, named, originals) {
+      any cue in after.cues { identical(cue, was) }
+    })
+      and if named.has(was.number) {
+        any cue in after.cues { is_renumbered(cue, was, named, to) }
+      }
+  })
+    and every cue in after.cues {
+      any was in before.cues {
+        (stays(was, named, originals) and identical(cue, was)) or is_renumbered(cue, was, named, to)
+      }
+    }
 }
 
 spec fn is_allowed(wanted: Edit, stack: Stack) -> Bool {
@@ -216,6 +284,34 @@ spec fn is_outcome(wanted: Edit, before: Stack, number: Number, cue: Cue?) -> Bo
   }
 }
 
+proof fn numbers_find_their_cues(stack: Stack) {
+  claim every cue in stack.cues { identical(stack.cue(cue.number), some(cue)) }
+}
+
+proof fn renumbering_has_its_outcome(
+  before: Stack,
+  after: Stack,
+  named: Selection,
+  to: Number,
+  originals: Originals,
+  number: Number,
+) {
+  require is_renumbering(before, after, named, to, originals)
+  claim is_outcome(:renumber(named, to, originals), before, number, after.cue(number))
+
+  numbers_find_their_cues(before)
+  numbers_find_their_cues(after)
+  if before.cues.first_where(each => lands_on(each, named, to, number)) is some(original) {
+    prove any cue in after.cues { is_renumbered(cue, original, named, to) }
+    prove identical(after.cue(number), some(Cue { ..original, number }))
+  } else if after.cue(number) is some(found) {
+    prove any was in before.cues { stays(was, named, originals) and identical(found, was) }
+    prove identical(before.cue(number), some(found))
+  } else if before.cue(number) is some(gone) {
+    prove not stays(gone, named, originals)
+  }
+}
+
 pub fn edited(take stack: Stack, wanted: Edit) -> Stack fails Refusal {
   claim succeeds == is_allowed(wanted, old stack)
   claim if succeeds {
@@ -227,7 +323,12 @@ pub fn edited(take stack: Stack, wanted: Edit) -> Stack fails Refusal {
     :set(number, fade, levels) => stack.set(number, fade, levels)
     :change(named, fade, levels) => stack.change(named, fade, levels)
     :delete(named) => stack.delete(named)
-    :renumber(named, to, originals) => stack.renumber(named, to, originals)
+    :renumber(named, to, originals) => {
+      stack.renumber(named, to, originals)
+      prove every number: Number { is_outcome(wanted, old stack, number, stack.cue(number)) } by {
+        renumbering_has_its_outcome(old stack, stack, named, to, originals, number)
+      }
+    }
   }
 
   stack

@@ -159,6 +159,10 @@ fn verify(path: Path) -> u8 {
 }
 
 fn run(path: Path, typed: Command<cli.FileOrDash>) -> u8 {
+  // A command makes one commit at most, and never holds the show while it reads a sheet.
+  claim edit_show.calls.size <= 1
+  claim before read_sheet(_) { not edit_show called }
+
   match typed {
     :init => init(path)
     :add(_, _, _) | :change(_, _, _) | :delete(_) | :move(_, _) | :copy(_, _) =>

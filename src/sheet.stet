@@ -1,7 +1,7 @@
 // A text of edits, one to a line, which are made together or not at all.
 import cli
 import ./command { Command }
-import ./cues { Edit, Refusal, Stack }
+import ./cues { Cue, Edit, Refusal, Stack }
 import ./levels { Assignment, Assignments }
 
 // Lines count from 1, including those that are ignored.
@@ -72,9 +72,55 @@ fn parse_command(words: [Str]) -> Edit fails Malformed {
   typed.as_edit() else fail Malformed { reason: not_an_edit }
 }
 
-// Each line acts on what the last one left.
+// Each line acts on what the last one left, and the first that's refused refuses them all.
+spec fn after_lines(lines: [Line], start: Stack) -> Stack fails Problem {
+  last = lines.last() else return start
+  before = after_lines(lines[..lines.size - 1], start)
+  cues.edited(before, last.wanted) catch e { fail Problem.refused(last.number, e) }
+}
+
+// The lines are what `list` prints of these cues, once they've been parsed.
+spec fn is_listing(lines: [Line], listed: [Cue]) -> Bool {
+  lines.size == listed.size and every i, cue in listed {
+    lines[i].wanted is :set(number, fade, look)
+      and is_alike(Cue { number, fade, levels: look }, cue)
+  }
+}
+
+spec fn is_alike(a: Cue, b: Cue) -> Bool {
+  a.number == b.number
+    and a.fade == b.fade
+    and every channel: cues.Channel { a.level(channel) == b.level(channel) }
+}
+
+spec fn are_alike(a: [Cue], b: [Cue]) -> Bool {
+  a.size == b.size and every i, cue in a { is_alike(cue, b[i]) }
+}
+
 pub fn Sheet.applied_to(self, take stack: Stack) -> Stack fails Problem {
-  for line in @lines {
+  claim if succeeds {
+    after_lines(@lines, old stack) returns expected and identical(result, expected)
+  }
+
+  claim if fails problem {
+    any count in 1..=@lines.size { after_lines(@lines[..count], old stack) fails problem }
+  }
+
+  // From an empty stack, a show's listing gives exactly its cues.
+  claim every show: Stack {
+    if (old stack).cues.is_empty() and is_listing(@lines, show.cues) {
+      succeeds and are_alike(result.cues, show.cues)
+    }
+  }
+
+  for done, line in @lines {
+    invariant after_lines(@lines[..done], old stack) returns expected and identical(stack, expected)
+    invariant every show: Stack {
+      if (old stack).cues.is_empty() and is_listing(@lines, show.cues) {
+        are_alike(stack.cues, show.cues[..done])
+      }
+    }
+
     stack = cues.edited(stack, line.wanted) catch e { fail Problem.refused(line.number, e) }
   }
 
