@@ -30,6 +30,7 @@
 - A `change`, a `move` or a sheet that alters nothing still commits a generation.
 - `5-5` is a range, so it's confirmed with a count, and refused with "there's no cue from 5 to 5".
   Whatever reads as one number is one, such as `1e-2`.
+- A count from 1,000 up has commas, as `verify`'s does: "applied 2,000 edits". A line's number has none.
 - A move may take the old number of any cue that's moving. Any other taken number refuses it, and any
   at all refuses a copy. The lowest is named, even if a later cue's number would be too large to hold.
 - A sheet is read to its end, and then its form is checked, before the show is opened. So an unreadable

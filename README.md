@@ -28,6 +28,35 @@ Build it with `stet build`, which writes tmp/main, and put that on your path as 
 A cue's number and its fade, in seconds, are 0 or more, with up to three decimal places. A level is
 `CHANNEL=PERCENT`, and a channel that isn't listed is dark. `change` alters only what you name.
 
+## Many cues at once
+CUES is a cue's number, or a range `A-B`: every cue from A to B, both included. A and B needn't be
+cues. Each of these commands is one edit and one generation.
+
+| Command | What it does |
+|-|-|
+| `change CUES …`, `delete CUES` | The same to each cue |
+| `move CUES TO` | Adds TO minus A to each number, so `move 10-19 30` makes cue 10.5 cue 30.5 |
+| `copy CUES TO` | The same, and keeps the originals |
+| `apply SHEET` | Every edit in a text file, in order, or in standard input if SHEET is `-` |
+| `apply --replace SHEET` | The same, starting from an empty stack |
+
+An empty range is refused. So is a move or a copy that would land on a cue that's staying, or on a
+number that's too large to hold, which is one above 9223372036854775.807.
+
+Each line of a sheet is an `add`, `change`, `delete`, `move` or `copy` as you'd type it after the file's
+name, or a cue as `list` prints it. That cue becomes exactly what the line says, whether or not it existed.
+
+    # Act one
+    cue 1  fade 3s  1=100 2=50
+    add 2 --fade 1.5 3=80  # sunrise
+    copy 1-2 11
+
+Spaces or tabs separate words. Blank lines are ignored, as is everything from `#` on. If a line is
+malformed or refused, it's named and nothing is written. Nor is anything if the sheet can't be read or
+has no edits. The sheet is read before the show is opened, so a slow one holds nobody up, and
+`cues show list | cues show apply --replace -` works. Loading 2,000 cues of 512 channels takes about 0.2 s.
+
+## When something goes wrong
 If the newest generation or either header is damaged, each command warns on standard error
 and uses the generation that passes. The two generations share their unchanged pages, so damage to
 one of those spoils both. Keep a backup too. If commands may be running as you copy, restore or move the
@@ -44,7 +73,7 @@ Then `verify` the copy. If it falls back, keep the original too, since the error
 | Exit code | Meaning |
 |-|-|
 | 0 | Done, even if it had to fall back or met a bad sector |
-| 1 | The edit was refused or met a bad sector, or the file couldn't be opened or written |
+| 1 | The edit was refused or met a bad sector, the sheet was unreadable, malformed or empty, or the file couldn't be opened or written |
 | 2 | The command line is wrong |
 | 3 | `verify` found damage, but one generation passes |
 | 4 | Neither generation passes, or it isn't a cue file |
@@ -68,14 +97,22 @@ An edit writes its changed data pages and a new table to pages that neither head
 syncs. Then it overwrites the header that isn't current, syncs again, and confirms. Each command
 reads and verifies the whole file, which takes under 0.1 s and 60 MB for 2,000 cues of 512 channels.
 
-src/store.stet is the engine's interface, and stores any bytes. src/cues.stet is the cue stack.
+src/store.stet is the engine's interface, and stores any bytes. src/cues.stet is the cue stack, and
+src/sheet.stet reads and applies sheets.
 
 ## What's proved
 **The cues**
-- Cues stay in order, one to a number. An edit does just what it names, leaves every other cue as it
-  was, and is refused exactly when the number is taken or missing. A stack decodes to what was encoded.
-- What's committed is the stack that was found in the file, with that edit made. The confirmation is
-  printed only after that commit has succeeded.
+- Cues stay in order, one to a number. An edit does just what it names, to each cue of a range, and
+  leaves every other cue as it was. It's refused exactly when it finds no cue to act on, or needs a
+  number that's taken or too large. A stack decodes to what was encoded.
+- A move or a copy loses and overwrites no cue, and alters no fade or level.
+- A sheet is used only once it has been read to its end, which is before the show is opened. Its edits
+  act in order, each on what the last left, and the first that's refused refuses them all.
+- With `--replace`, edits that set each of a show's cues in order give exactly those cues. That the
+  text from `list` is read as those edits is only tested.
+- A command commits at most once. What's committed is the stack that was found in the file, or an
+  empty one for `--replace`, with the whole edit or sheet made. The confirmation is printed only
+  after that commit has succeeded.
 - `list` prints a line for each cue of the generation that was opened, in order.
 
 **Opening**
@@ -131,10 +168,12 @@ don't rule out a panic or running out of memory.
   each in turn, and is skipped where strace can't run.
 - That the lock makes commands take turns, so that a reader never sees an edit that's then taken back,
   and no edit is lost when the show is moved under its lock. Also the notice after a 10-second wait.
-- Reading the command line, and the wording of what's printed, against a plain model. Also the exit
+- Reading the command line and sheets, and the wording of what's printed, against plain models and
+  examples. That takes in the counts, the line numbers and which taken number is named. Also the exit
   codes, except 102 and 141, which are the runtime's.
-- That an edit writes only the pages near it, that free pages are reused, and that pages which a
-  failed sync added to the file are cut off again.
+- That large listings load again, through files and real pipes (test/sheets.sh).
+- That an edit in one place writes only the pages near it, that free pages are reused, and that pages
+  which a failed sync added to the file are cut off again.
 - That an edit through a link syncs the folder that the file is really in.
 - That a file from the first version still opens.
 
@@ -153,6 +192,11 @@ are then lost. Each ends in a warning or a refusal, and each can cost the whole 
 
 If `init` meets a disk error and its new file then fails to close too, the runtime adds a line of its
 own about `Disk.close`. It can be ignored.
+
+A pipe whose writer was killed looks like one that ended, so `apply` takes what arrived for the whole
+sheet. With `--replace`, that drops the cues that hadn't arrived. To rule it out, go through a file, as
+in `cues old list > sheet && cues show apply --replace sheet`. Either way these are two commands, so
+`--replace` also discards any edit that's made between them.
 
 A program that writes over the show without taking its lock, during an edit, can undo that edit or
 have its own bytes spoiled.
