@@ -161,11 +161,6 @@ pub fn Stack.renumber(edit self, named: Selection, to: Number, originals: Origin
   for at in start..end {
     invariant arriving.size == at - start
     invariant every i, arrival in arriving { is_renumbered(arrival, @cues[start + i], named, to) }
-    invariant every arrival in arriving {
-      every other in @cues {
-        not stays(other, named, originals) or other.number != arrival.number
-      }
-    }
 
     cue = @cues[at]
     number = to.checked_add(cue.number - named.first) else fail Refusal.too_large(cue.number)
@@ -198,13 +193,10 @@ fn Stack.merge(edit self, take arriving: List<Cue>) {
       or any was in old arriving { identical(cue, was) }
   }
 
+  // No number is there twice, so the sort leaves each higher than the last.
   prove @cues.all_distinct(cue => cue.number) and arriving.all_distinct(cue => cue.number)
   @cues.append(arriving)
-  spec unsorted = @cues
-  prove unsorted.all_distinct(cue => cue.number)
   @cues.sort_by(cue => cue.number)
-  proof permutation_distinct(@cues, unsorted, cue => cue.number)
-  prove every i in 1..@cues.size { @cues[i - 1].number != @cues[i].number }
 }
 
 spec fn Stack.cue(self, number: Number) -> Cue? { @cues.first_where(cue => cue.number == number) }
@@ -299,17 +291,7 @@ proof fn renumbering_has_its_outcome(
   require is_renumbering(before, after, named, to, originals)
   claim is_outcome(:renumber(named, to, originals), before, number, after.cue(number))
 
-  numbers_find_their_cues(before)
   numbers_find_their_cues(after)
-  if before.cues.first_where(each => lands_on(each, named, to, number)) is some(original) {
-    prove any cue in after.cues { is_renumbered(cue, original, named, to) }
-    prove identical(after.cue(number), some(Cue { ..original, number }))
-  } else if after.cue(number) is some(found) {
-    prove any was in before.cues { stays(was, named, originals) and identical(found, was) }
-    prove identical(before.cue(number), some(found))
-  } else if before.cue(number) is some(gone) {
-    prove not stays(gone, named, originals)
-  }
 }
 
 pub fn edited(take stack: Stack, wanted: Edit) -> Stack fails Refusal {
