@@ -198,5 +198,8 @@ sheet. With `--replace`, that drops the cues that hadn't arrived. To rule it out
 in `cues old list > sheet && cues show apply --replace sheet`. Either way these are two commands, so
 `--replace` also discards any edit that's made between them.
 
+A sheet's line that adds or removes a cue shifts those after it, and a move or a copy sorts the stack.
+That only shows in huge shows: 50,000 cues load in 0.1 s in playing order, but 100,000 take 35 s backward.
+
 A program that writes over the show without taking its lock, during an edit, can undo that edit or
 have its own bytes spoiled.
