@@ -1,11 +1,7 @@
 # Notes
 
 ## Open questions
-- **Should a sheet have to mark its end?** A pipe whose writer was killed looks like one that ended,
-  and the last line needs no end. So what arrived is taken for the whole sheet, and if `list` is killed
-  in `list | apply --replace -`, the cues that it hadn't printed are dropped.
-- **Should an empty show's listing load?** It has no edits, so it's refused like any such sheet, and
-  `--replace` with it doesn't empty another show.
+None.
 
 ## Rules that must always hold
 1. Whatever is refused or killed, my edit is either all there or not there at all. A range or a
@@ -22,6 +18,8 @@
 8. I'm always told of a page that couldn't be read, and no edit writes anything after meeting one.
 9. Applying a show's listed cues with `--replace` gives exactly those cues.
 10. A move or a copy never loses or overwrites a cue, or alters a fade or a level.
+11. After a confirmed undo, `list` prints exactly the cues that it did before the edit that was undone.
+12. Two confirmed undos in a row leave my cues as they were.
 
 ## Other rules
 - Only `init` creates a file, and it never replaces one. A new file has generations 1 and 0, both empty.
@@ -37,8 +35,15 @@
   sheet is reported first, then a malformed line or a lack of edits, then any trouble with the show,
   and then a refused line.
 - In a sheet, a listed cue needs its `fade`, the `s`, and either levels or `blackout`. Any command that
-  isn't one of the five edits is malformed, as is `--help`. A byte-order mark at the start is ignored,
-  and a comment needn't be UTF-8.
+  isn't `add`, `change`, `delete`, `move` or `copy` is malformed, such as `undo` or `--help`. A
+  byte-order mark at the start is ignored, and a comment needn't be UTF-8.
+- An empty show's listing has no edits, so it's refused like any such sheet, and `--replace` with it
+  doesn't empty another show.
+- `undo` is refused, with exit code 1, if the other generation or its header is damaged, or it doesn't
+  hold a cue stack. It says "can't undo:" and which. So it's always refused during a fallback, after
+  the warning. Undoing an edit that followed a fallback brings back the cues that were fallen back to.
+- "There's nothing to undo" is only for a show whose two headers lead to the same table, as `init`
+  leaves them. If a new show falls back to generation 0, its first edit is generation 1, and can be undone.
 - Opening never repairs. A fallback's warning repeats until the next edit replaces the bad header.
 - An edit may follow a fallback. It warns, builds on the generation that verified, and overwrites the
   damaged one's header, so whatever only the damaged generation held is then gone for good.
@@ -61,5 +66,5 @@
   hold the other answer, so copy the show (README.md, Limits).
 - An unchanged page is rewritten only near an edit, to keep pages half full. The first data page
   holds the count of cues, so `add` and `delete` rewrite it too. On the rare edit that changes that
-  count's length in bytes, every page before the edit is rewritten. A range, a move or a sheet may
-  rewrite every page between the first and the last place that it alters.
+  count's length in bytes, every page before the edit is rewritten. A range, a move, a sheet or an
+  undo may rewrite every page between the first and the last place that it alters.
