@@ -102,8 +102,12 @@ pub fn next_generation(image: Image, recovered: Recovered, contents: [u8]) -> Pl
   for page in reached { used_pages = max(used_pages, Int(page) + 1) }
 
   var shadow = Shadow.new(reached)
-  table =
-    lay_out(edit shadow, recovered.current.table.entries, recovered.data_pages(image), contents)
+  table = lay_out(
+    edit shadow,
+    recovered.current.table.entries,
+    recovered.current.data_pages(image),
+    contents,
+  )
   Plan {
     used_pages,
     writes: shadow.writes,

@@ -1,6 +1,8 @@
 import ./images { noise }
 
-fn contents_of(image: Image) -> List<u8> { concat(recovery.recover(image).data_pages(image)) }
+fn contents_of(image: Image) -> List<u8> {
+  concat(recovery.recover(image).current.data_pages(image))
+}
 
 fn plan_for(image: Image, contents: [u8]) -> Plan {
   next_generation(image, recovery.recover(image), contents)

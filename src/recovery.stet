@@ -108,22 +108,22 @@ pub fn Recovered.fell_back(self) -> Bool {
 // Both generations verify, so there's one to fall back on.
 pub fn Recovered.is_sound(self) -> Bool { @other is some(other) and other.is_intact() }
 
-// Returns what each of the current generation's data pages holds.
-pub fn Recovered.data_pages(self, image: Image) -> List<[u8]> {
-  proved require @is_from(image)
+// Returns what each of the generation's data pages holds.
+pub fn Generation.data_pages(self, image: Image) -> List<[u8]> {
+  proved require @is_in(image) and @is_intact()
   claim never panics
-  claim result.size == @current.table.entries.size
-  claim every i, entry in @current.table.entries { pages.holds(image, entry, result[i]) }
+  claim result.size == @table.entries.size
+  claim every i, entry in @table.entries { pages.holds(image, entry, result[i]) }
 
-  @current.table.entries.map(entry => pages.fetch(image, entry) else panic("the page has verified"))
+  @table.entries.map(entry => pages.fetch(image, entry) else panic("the page has verified"))
 }
 
-pub fn Recovered.contents(self, image: Image) -> List<u8> {
-  proved require @is_from(image)
-  claim result == @current.contents(image)
+pub fn Generation.read_contents(self, image: Image) -> List<u8> {
+  proved require @is_in(image) and @is_intact()
+  claim result == @contents(image)
 
   data_pages = @data_pages(image)
-  proof joins_in_order(image, @current.table.entries, data_pages)
+  proof joins_in_order(image, @table.entries, data_pages)
   concat(data_pages)
 }
 

@@ -25,7 +25,7 @@ fn two_generations(a_number: u64, b_number: u64) -> Image {
 
 fn outcome(image: Image) -> Text {
   opened = recover(image) catch _ { return "refused" }
-  contents = concat(opened.data_pages(image)).utf8_lossy()
+  contents = concat(opened.current.data_pages(image)).utf8_lossy()
   if opened.fell_back() { "{contents}, fell back" } else { contents }
 }
 

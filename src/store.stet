@@ -23,7 +23,19 @@ pub fn Snapshot.of(take image: Image) -> Snapshot {
 pub fn Snapshot.contents(self) -> List<u8> {
   claim result == @recovered.current.contents(@image)
 
-  @recovered.contents(@image)
+  @recovered.current.read_contents(@image)
+}
+
+// Returns none unless the generation that isn't current passes too.
+pub fn Snapshot.other_contents(self) -> List<u8>? {
+  claim (result is not none) == @recovered.is_sound()
+  claim if result is some(contents) {
+    @recovered.other is some(other) and contents == other.contents(@image)
+  }
+
+  other = try @recovered.other
+  if not other.is_intact() { return none }
+  other.read_contents(@image)
 }
 
 // The file appears whole or not at all, and never replaces another.

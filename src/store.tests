@@ -20,6 +20,17 @@ fn save(contents: [u8]) -> Bool {
   true
 }
 
+test "the other generation can be read, unless its header, data or table is damaged" {
+  create("show", "one")
+  expect save("two") and save("three")
+  expect read("show").other_contents()?.utf8_lossy() == "two"
+
+  var image = io.read("show")
+  images.damage(edit image, each(1, 4, 5))
+  io.save("show", image)
+  expect read("show").other_contents() is none
+}
+
 // How many changes reach the disk before the power goes. A commit here makes fewer than 12.
 type Changes = Int where 0 <= it <= 12
 type Amount = Int where 0 <= it <= 12_000
