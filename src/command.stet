@@ -14,6 +14,7 @@ pub type Command<Name> =
   | move(cues: Selection, to: Number)  // renumber a cue or a range, so that it starts at TO
   | copy(cues: Selection, to: Number)  // copy a cue or a range, so that the copy starts at TO
   | apply(sheet: Name, Loading)        // make a text file's edits at once (- is standard input)
+  | undo                               // take back the last edit, which may be an undo
   | list                               // print the cues in playing order
   | verify                             // check every page of both generations
 
@@ -36,6 +37,6 @@ pub fn Command.as_edit(self) -> Edit? {
     :delete(named) => Edit.delete(named)
     :move(named, to) => Edit.renumber(named, to, :dropped)
     :copy(named, to) => Edit.renumber(named, to, :kept)
-    :init | :apply(_, _) | :list | :verify => none
+    :init | :apply(_, _) | :undo | :list | :verify => none
   }
 }

@@ -9,6 +9,7 @@ import ./recovery
 import ./request { Request }
 import ./sheet { Sheet }
 import ./store { Snapshot }
+import ./undo
 import ./waiting { LongWait }
 import ./wording
 
@@ -91,27 +92,38 @@ fn read_sheet(path: Path?) -> Sheet {
   sheet.parse(io.reader_or_stdin(path).read_all())
 }
 
-fn edit_show(path: Path, wanted: Request) {
+// A new generation's cues come from the current ones, or else from the other generation.
+type Action = request(Request) | undo
+
+fn edit_show(path: Path, action: Action) {
   claim never uses files except [store.open_to_edit, store.Editor.commit]
   claim before io.open_to_write(_, may_create, _) { not may_create }
 
   // A fallback is never built on without its warning.
   claim before store.Editor.commit(editor, _) { stack_in(editor.snapshot) returned _ }
 
-  // What's committed is the stack that this editor found in the file, with the edit made.
+  // What's committed is the stack that this editor found in the file, with the edit made. For an
+  // undo, it's the earlier stack that this editor found.
   claim store.Editor.commit.calls.size <= 1
   claim before store.Editor.commit(editor, saved) {
     store.open_to_edit(path) returned editor
       and cues.decode(editor.snapshot.contents()) is some(found)
-      and wanted.applied_to(found) returns stack
-      and saved == stack.encode()
+      and match action {
+        :request(wanted) => wanted.applied_to(found) returns stack and saved == stack.encode()
+        :undo => undo.earlier(editor.snapshot) returns earlier and saved == earlier.stack.encode()
+      }
   }
 
   // An edit is confirmed only once it's on the disk.
   claim before Console.print(line) {
     any store.Editor.commit(_, _) returned generation {
-      any stack_in(_) returned found {
-        line == wording.confirmation(wording.summary(wanted, found), generation)
+      match action {
+        :request(wanted) => any stack_in(_) returned found {
+          line == wording.confirmation(wording.summary(wanted, found), generation)
+        }
+        :undo => any undo.earlier(_) returned earlier {
+          line == wording.confirmation(wording.undo_summary(earlier), generation)
+        }
       }
     }
   }
@@ -120,8 +132,14 @@ fn edit_show(path: Path, wanted: Request) {
 
   editor = store.open_to_edit(path)
   found = stack_in(editor.snapshot)
-  done = wording.summary(wanted, found)
-  stack = wanted.applied_to(found)
+  (done, stack) = match action {
+    :request(wanted) => (wording.summary(wanted, found), wanted.applied_to(found))
+    :undo => {
+      earlier = undo.earlier(editor.snapshot)
+      (wording.undo_summary(earlier), earlier.stack)
+    }
+  }
+
   generation = editor.commit(stack.encode())
   Console.print(wording.confirmation(done, generation))
 }
@@ -166,8 +184,10 @@ fn run(path: Path, typed: Command<cli.FileOrDash>) -> u8 {
   match typed {
     :init => init(path)
     :add(_, _, _) | :change(_, _, _) | :delete(_) | :move(_, _) | :copy(_, _) =>
-      edit_show(path, :single(typed.as_edit() else panic("these commands are edits")))
-    :apply(source, loading) => edit_show(path, :sheet(read_sheet(source.path()), loading.replace))
+      edit_show(path, :request(:single(typed.as_edit() else panic("these commands are edits"))))
+    :apply(source, loading) =>
+      edit_show(path, :request(:sheet(read_sheet(source.path()), loading.replace)))
+    :undo => edit_show(path, :undo)
     :list => list(path)
     :verify => return verify(path)
   }
@@ -185,6 +205,7 @@ fn main() -> u8 {
       io.Error(error) => stop(exit_failed, error.unquoted())
       cues.Refusal(refusal) => stop(exit_failed, wording.refusal(refusal))
       sheet.Problem(problem) => stop(exit_failed, wording.sheet_problem(problem))
+      undo.Refusal(refusal) => stop(exit_failed, wording.undo_refusal(refusal))
       store.Unreadable(failure) => {
         // `stop` would cut a long list of pages short.
         say("the edit wasn't saved: {wording.unreadable(failure.pages)}")

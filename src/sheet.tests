@@ -23,6 +23,7 @@ test "a line that isn't an edit, as it would be typed, is malformed" {
     "list",
     "verify",
     "apply -",
+    "undo",
     "help",
     "--help",
     "add 1 -h",

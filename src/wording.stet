@@ -6,6 +6,7 @@ import ./request { Request }
 import ./selection { Selection }
 import ./sheet
 import ./store { CommitFailure }
+import ./undo { Earlier }
 
 pub fn number(value: cues.Number) -> Text { value.text().without_trailing_zeros() }
 
@@ -43,6 +44,10 @@ pub fn summary(wanted: Request, found: Stack) -> Text {
   }
 }
 
+pub fn undo_summary(earlier: Earlier) -> Text {
+  "restored generation {earlier.generation} with {earlier.stack.cues.size.with_noun("cue", "cues")}"
+}
+
 pub fn confirmation(done: Str, generation: u64) -> Text { "{done} (generation {generation})" }
 
 pub fn refusal(reason: cues.Refusal) -> Text {
@@ -60,6 +65,14 @@ pub fn sheet_problem(problem: sheet.Problem) -> Text {
     :malformed(line, reason) => "line {line}: {reason}"
     :refused(line, reason) => "line {line}: {refusal(reason)}"
     :no_edits => "the sheet has no edits"
+  }
+}
+
+pub fn undo_refusal(reason: undo.Refusal) -> Text {
+  match reason {
+    :no_edit_yet => "there's nothing to undo"
+    :damaged(slot, found) => "can't undo: {condition(slot, found)}"
+    :not_cues(generation) => "can't undo: generation {generation} doesn't hold a cue stack"
   }
 }
 
