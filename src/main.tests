@@ -581,6 +581,7 @@ table Concurrent | arguments: Str {
   delete         | "show delete 1"
   move           | "show move 1-2 2"
   apply          | "show apply act1"
+  undo           | "show undo"
   list           | "show list"
   verify         | "show verify"
 }
@@ -609,6 +610,17 @@ test "an edit of several pages, into reused space, is complete or absent too" wi
     }
 
     check_all_or_nothing("show change 3 {wide_look(40)}", reads: ["show list"])
+  })
+}
+
+test "whatever fails, an undo is complete or absent" with scenarios {
+  set_time_limit(120s)
+  with_show(() => {
+    for command in ["add 3 {wide_look(10)}", "delete 2-3"] {
+      expect run_command("show {command}").exit_code == 0
+    }
+
+    check_all_or_nothing("show undo", reads: ["show list"])
   })
 }
 
@@ -643,6 +655,16 @@ test "a failed sync is reported, and the file is still usable" with scenarios {
     expect run_command("show add 4").exit_code == 0
     power_loss()
     expect run_command("show list") == printed("{both_cues}cue 4  fade 0s  blackout\n")
+  })
+}
+
+test "an edit or an undo that couldn't be saved doesn't use up the undo" with scenarios {
+  with_show(() => {
+    set_disk_fault(:error_after(each(0..4)))
+    expect run_command(each("show add 3", "show undo")).exit_code == 1
+    set_disk_fault(:ok)
+    expect run_command("show undo") == printed("restored generation 2 with 1 cue (generation 4)\n")
+    expect run_command("show list") == printed(first_cue)
   })
 }
 
@@ -766,7 +788,7 @@ const channels: List<Int> = [1, 9, 10]
 const fades: List<Text> = ["0", "0.25", "30"]
 
 type Verb = add | change | delete
-data Step { verb: Verb, cue: Index, fade: Index?, levels: [cues.Percent?; 3] }
+data Step { verb: Verb, cue: Index, fade: Index?, levels: [cues.Percent?; 3], undos_after: Index }
 data Look { fade: Index = 0, levels: [cues.Percent; 3] = [0; 3] }
 
 fn Step.arguments(self) -> Text {
@@ -808,6 +830,7 @@ test "the commands agree with a plain model" (steps: List<Step>) with scenarios 
   with_tool(() => {
     expect run_command("show init").exit_code == 0
     var model: List<Look?> = [none, none, none], generation = 1
+    var earlier = copy model
     for step in steps.first_items(12) {
       number = numbers[step.cue]
       answer = run_command(step.arguments())
@@ -816,6 +839,7 @@ test "the commands agree with a plain model" (steps: List<Step>) with scenarios 
       } else if step.verb is not :add and model[step.cue] is none {
         expect answer == stopped(1, "there's no cue {number}")
       } else {
+        earlier = copy model
         model[step.cue] = step.look_after(model[step.cue])
         generation += 1
         done = match step.verb {
@@ -828,6 +852,19 @@ test "the commands agree with a plain model" (steps: List<Step>) with scenarios 
       }
 
       expect run_command("show list") == printed(listing_of(model))
+      for _ in 0..step.undos_after {
+        if generation == 1 {
+          expect run_command("show undo") == stopped(1, "there's nothing to undo")
+        } else {
+          swap(edit model, edit earlier)
+          count = ["0 cues", "1 cue", "2 cues", "3 cues"][model.count(look => look is not none)]
+          restored = "restored generation {generation - 1} with {count}"
+          generation += 1
+          expect run_command("show undo") == printed("{restored} (generation {generation})\n")
+        }
+
+        expect run_command("show list") == printed(listing_of(model))
+      }
     }
   })
 }

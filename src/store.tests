@@ -266,7 +266,7 @@ test "a page that can't be read fails, whatever it held" {
   with Disk = BadSectors { pages: [4] } { expect outcome() == "one, fell back" }
 }
 
-// The remaining tests are README.md's limits. An edit is lost in each, but never in silence.
+// The remaining tests are README.md's limits. No confirmed edit is lost in silence.
 test "if a header never reached the disk and the next is garbled, the file is refused" {
   create("show", "one")
   expect save("two") and save("three")
@@ -283,6 +283,20 @@ test "if a header never reached the disk and the next is garbled, the file is re
   images.damage(edit image, read("show").recovered.current.slot.page)
   io.save("show", image)
   expect outcome() == "refused"
+}
+
+test "if a header never reached the disk, an undo may later find an older generation" {
+  // These leave enough free pages that those of "two" aren't reused.
+  create("show", noise(3 * page_size, 1))
+  expect save("two") and save("three")
+  save_and_be_killed("never on the disk")
+  Disk.failing_syncs = 1
+  expect not save("four")
+
+  expect save("five")
+  expect read("show").other_contents()?.utf8_lossy() == "never on the disk"
+  Disk.restart(0)
+  expect outcome() == "five" and read("show").other_contents()?.utf8_lossy() == "two"
 }
 
 test "if the gap in a file that was cut short never reached the disk, opening falls back" {

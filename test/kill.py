@@ -12,7 +12,7 @@ import time
 
 PROGRAM = os.environ["PROGRAM"]
 PAGE = 4096
-ROUNDS = 400
+ROUNDS = 500
 
 
 def run(*arguments):
@@ -46,8 +46,10 @@ def listing(cues):
     return "".join(lines)
 
 
-def random_edit(cues):
+def random_edit(cues, earlier):
     """Returns a command, and the cues as they'd be after it."""
+    if earlier is not None and random.random() < 0.2:
+        return ["undo"], earlier
     number = random.randrange(12)
     if number in cues and random.random() < 0.3:
         return ["delete", str(number)], {n: look for n, look in cues.items() if n != number}
@@ -60,11 +62,11 @@ def random_edit(cues):
 
 random.seed(1)
 run("init")
-cues = {}
+cues, earlier = {}, None
 delay = 0.005
 outcomes = {"confirmed": 0, "complete": 0, "absent, with pages written": 0, "absent": 0}
 for _ in range(ROUNDS):
-    command, edited = random_edit(cues)
+    command, edited = random_edit(cues, earlier)
     before = read_pages()
     process = subprocess.Popen([PROGRAM, "show", *command], stdout=subprocess.PIPE)
     time.sleep(delay * random.uniform(0.5, 1.5))
@@ -83,7 +85,7 @@ for _ in range(ROUNDS):
     if after[1 - current] != before[1 - current]:
         assert generation(after[1 - current]) == generation(before[current]) + 1
         outcomes["confirmed" if is_confirmed else "complete"] += 1
-        cues = edited
+        cues, earlier = edited, cues
     else:
         assert not is_confirmed, "a confirmed edit was lost"
         outcomes["absent" if after == before else "absent, with pages written"] += 1

@@ -18,6 +18,8 @@ test $((changed + (grown > 0 ? grown : 0))) -le 12
 
 "$PROGRAM" show change 16.5 --fade 2 2=2 > /dev/null
 "$PROGRAM" show delete 1 > /dev/null
+"$PROGRAM" show delete 10-190 > /dev/null
+"$PROGRAM" show undo > /dev/null
 "$PROGRAM" show verify > /dev/null
 "$PROGRAM" show list > listed
 

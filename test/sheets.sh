@@ -39,6 +39,13 @@ try_size() {
   listing 1 $count $((channels - 1)) > expected
   cues list | cmp expected -
 
+  edit delete 1-$count
+  edit undo
+  cues list | cmp expected -
+  edit undo
+  cues list | cmp /dev/null -
+  cues undo | grep -q " with $((count / 1000)),000 cues "
+
   # A line for each cue takes it past all the others.
   seq 1 2000 | awk -v count=$count '{ print "move", $1, $1 + count }' | edit apply -
   { listing 2001 $count $((channels - 1)); listing 1 2000 $((channels - 1)) $count; } > expected
