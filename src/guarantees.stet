@@ -2,12 +2,15 @@
 //
 // In each proof, `image` is the file that the commit read, and `after` is any file that it could
 // leave. All that's assumed of the disk is that it keeps the pages that aren't written or cut off.
+import ./cues
 import ./header { Slot }
 import ./page_table
 import ./pages { Image, Pointer, header_pages, page_size }
 import ./plan { Plan }
 import ./recovery { Generation, Recovered }
 import ./shadow { are_written }
+import ./store { Snapshot }
+import ./undo
 
 // The pages that the plan writes or cuts off may hold anything, or be missing.
 pub spec fn keeps_other_pages(image: Image, next: Plan, after: Image) -> Bool {
@@ -21,6 +24,12 @@ pub spec fn keeps_other_pages(image: Image, next: Plan, after: Image) -> Bool {
   }
 }
 
+pub spec fn is_finished(image: Image, next: Plan, after: Image) -> Bool {
+  keeps_other_pages(image, next, after)
+    and are_written(after, next.writes)
+    and pages.has_page(after, next.slot.page, next.header.encode())
+}
+
 // The new generation opens with its contents and no warning. The one before it is as it was.
 pub proof fn a_finished_commit_opens(
   image: Image,
@@ -30,9 +39,7 @@ pub proof fn a_finished_commit_opens(
   after: Image,
 ) {
   require before.is_from(image) and plan.next_generation(image, before, contents) == next
-  require keeps_other_pages(image, next, after)
-  require are_written(after, next.writes)
-    and pages.has_page(after, next.slot.page, next.header.encode())
+  require is_finished(image, next, after)
   claim recovery.recover(after).current.header == next.header
   claim recovery.recover(after).current.contents(after) == contents
   claim not recovery.recover(after).fell_back()
@@ -102,6 +109,80 @@ pub proof fn a_new_file_opens(contents: [u8], image: Image) {
 
   if recovery.examine(image, :a) is some(found) { stored_is_found(image, found, contents) }
   if recovery.examine(image, :b) is some(found) { stored_is_found(image, found, contents) }
+}
+
+// After any finished commit, even one that followed a fallback, an undo finds the cues from before.
+pub proof fn a_commit_can_be_undone(before: Snapshot, contents: [u8], next: Plan, after: Snapshot) {
+  require cues.decode(before.contents()) is not none
+  require plan.next_generation(before.image, before.recovered, contents) == next
+  require is_finished(before.image, next, after.image)
+  require recovery.recover(after.image) == after.recovered
+  claim undo.earlier(after) returns earlier
+    and earlier.generation == before.recovered.current.number()
+    and identical(cues.decode(before.contents()), some(earlier.stack))
+
+  a_finished_commit_opens(before.image, before.recovered, contents, next, after.image)
+}
+
+pub proof fn an_undo_restores_the_cues(
+  before: Snapshot,
+  contents: [u8],
+  editing: Plan,
+  edited: Snapshot,
+  undoing: Plan,
+  after: Snapshot,
+) {
+  require cues.decode(before.contents()) is not none
+  require plan.next_generation(before.image, before.recovered, contents) == editing
+  require is_finished(before.image, editing, edited.image)
+  require recovery.recover(edited.image) == edited.recovered
+  require plan.next_generation(edited.image, edited.recovered, undo.earlier(edited).stack.encode())
+    == undoing
+  require is_finished(edited.image, undoing, after.image)
+  require recovery.recover(after.image) == after.recovered
+  claim cues.decode(after.contents()) == cues.decode(before.contents())
+
+  a_commit_can_be_undone(before, contents, editing, edited)
+  restored = undo.earlier(edited).stack
+  a_finished_commit_opens(edited.image, edited.recovered, restored.encode(), undoing, after.image)
+  cues.a_stack_reads_back(restored)
+  prove after.contents() == restored.encode()
+  prove identical(cues.decode(after.contents()), cues.decode(restored.encode()))
+}
+
+pub proof fn two_undos_change_nothing(
+  before: Snapshot,
+  first: Plan,
+  undone: Snapshot,
+  second: Plan,
+  after: Snapshot,
+) {
+  require cues.decode(before.contents()) is not none
+  require plan.next_generation(before.image, before.recovered, undo.earlier(before).stack.encode())
+    == first
+  require is_finished(before.image, first, undone.image)
+  require recovery.recover(undone.image) == undone.recovered
+  require plan.next_generation(undone.image, undone.recovered, undo.earlier(undone).stack.encode())
+    == second
+  require is_finished(undone.image, second, after.image)
+  require recovery.recover(after.image) == after.recovered
+  claim cues.decode(after.contents()) == cues.decode(before.contents())
+
+  an_undo_restores_the_cues(
+    before,
+    undo.earlier(before).stack.encode(),
+    first,
+    undone,
+    second,
+    after,
+  )
+}
+
+pub proof fn a_new_file_has_nothing_to_undo(contents: [u8], image: Image) {
+  require plan.first_image(contents) == image
+  claim undo.earlier(Snapshot.of(image)) fails undo.Refusal.no_edit_yet
+
+  a_new_file_opens(contents, image)
 }
 
 // Of the pages that matter, only the header that isn't current may differ.

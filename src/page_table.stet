@@ -29,6 +29,7 @@ pub spec fn lists(image: Image, link: Pointer, entries: [Pointer]) -> Bool {
 // Returns the pointer to the table's first page.
 pub fn write(edit shadow: Shadow, entries: [Pointer]) -> Pointer {
   claim identical(shadow.reserved, old shadow.reserved)
+  claim not shadow.reserved.has(result.page)
   claim every image: Image {
     if are_written(image, shadow.writes) {
       lists(image, result, entries) and are_written(image, old shadow.writes)
@@ -60,6 +61,7 @@ pub fn write(edit shadow: Shadow, entries: [Pointer]) -> Pointer {
 fn write_page(edit shadow: Shadow, next: Pointer, entries: [Pointer]) -> Pointer {
   require entries.size <= entries_per_page
   claim identical(shadow.reserved, old shadow.reserved)
+  claim not shadow.reserved.has(result.page)
   claim every image: Image {
     if are_written(image, shadow.writes) {
       are_written(image, old shadow.writes)

@@ -77,6 +77,9 @@ pub fn next_generation(image: Image, recovered: Recovered, contents: [u8]) -> Pl
     }
   }
 
+  // The table is new even if the contents aren't, which is how an undo knows of the edit.
+  claim if succeeds { result.header.table != recovered.current.header.table }
+
   // No write undoes another.
   claim if succeeds {
     every i in 1..result.writes.size { result.writes[i - 1].page < result.writes[i].page }
@@ -130,6 +133,7 @@ fn lay_out(
 ) -> Pointer {
   proved require old_entries.size == old_pages.size
   claim identical(shadow.reserved, old shadow.reserved)
+  claim not shadow.reserved.has(result.page)
   claim every image: Image {
     if are_written(image, shadow.writes) and still_hold(image, old_entries, old_pages) {
       stores(image, result, contents)
@@ -160,6 +164,7 @@ fn lay_out(
 // so that a header that can't be read always means damage.
 pub fn first_image(contents: [u8]) -> Image {
   claim result.unreadable.is_empty()
+  claim header.read(result, :a)?.table == header.read(result, :b)?.table
   claim every slot: Slot {
     header.read(result, slot) is some(found)
       and found.generation == (if slot is :a { 1 } else { 0 })

@@ -34,6 +34,7 @@ pub fn Shadow.new(take reserved: Set<u32>) -> Shadow {
 pub fn Shadow.add(edit self, contents: [u8]) -> Pointer {
   require contents.size <= page_size
   claim identical(@reserved, old @reserved)
+  claim not @reserved.has(result.page)
 
   // Once the writes are made, the pointer leads to the contents, and earlier pointers still work.
   claim every image: Image {

@@ -9,7 +9,7 @@ import ./shadow { Write }
 import ./waiting { Waiter }
 
 // The file as it was at one moment. Opening verifies every page, so all of them are in memory.
-pub type Snapshot { image: Image, pub readonly recovered: Recovered }
+pub type Snapshot { pub readonly image: Image, pub readonly recovered: Recovered }
   claim @recovered.is_from(@image)
 
 // A page that couldn't be read counts as damaged.

@@ -9,6 +9,15 @@ pub data Earlier { generation: u64, stack: Stack }
 pub type Refusal = no_edit_yet | damaged(slot: Slot, found: Generation?) | not_cues(generation: u64)
 
 pub fn earlier(snapshot: Snapshot) -> Earlier fails Refusal {
+  // It finds just the cues of the other generation, and only if that passes.
+  claim if succeeds {
+    snapshot.recovered.other is some(other)
+      and other.is_intact()
+      and result.generation == other.number()
+      and snapshot.other_contents() is some(contents)
+      and identical(cues.decode(contents), some(result.stack))
+  }
+
   current = snapshot.recovered.current
   other = snapshot.recovered.other else fail Refusal.damaged(current.slot.other(), none)
 
