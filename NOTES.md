@@ -1,7 +1,10 @@
 # Notes
 
 ## Open questions
-None.
+- **Is README.md's limit enough for an undo after a disk error?** If a header never reached the disk,
+  then after one more edit and a restart, `verify`'s second line shows an older generation than that
+  edit found. If it passes, `undo` brings it back, against rule 11. The file looks just as it can after
+  fallbacks, so telling the two apart would need a new field in the header.
 
 ## Rules that must always hold
 1. Whatever is refused or killed, my edit is either all there or not there at all. A range or a

@@ -56,6 +56,22 @@ malformed or refused, it's named and nothing is written. Nor is anything if the 
 has no edits. The sheet is read before the show is opened, so a slow one holds nobody up, and
 `cues show list | cues show apply --replace -` works. Loading 2,000 cues of 512 channels takes about 0.2 s.
 
+## Undo
+`undo` brings back the cues of the other generation, the one on `verify`'s second line. A range or a
+whole sheet is undone as a whole.
+
+    $ cues tour.cues delete 10-190
+    deleted 181 cues (generation 5)
+    $ cues tour.cues undo
+    restored generation 4 with 310 cues (generation 6)
+
+An undo is an edit itself, and makes a new generation even if it alters nothing. So a second `undo`
+takes back the first, and there's no deeper history. A refused command doesn't use up the undo.
+
+It's refused, and writes nothing, if there has been no edit since `init`, or if the other generation is
+damaged. A power cut that garbles an edit's header damages it so, since that's the header it overwrites.
+An undo of 2,000 cues of 512 channels takes about 0.1 s and 80 MB.
+
 ## When something goes wrong
 If the newest generation or either header is damaged, each command warns on standard error
 and uses the generation that passes. The two generations share their unchanged pages, so damage to
@@ -97,8 +113,8 @@ An edit writes its changed data pages and a new table to pages that neither head
 syncs. Then it overwrites the header that isn't current, syncs again, and confirms. Each command
 reads and verifies the whole file, which takes under 0.1 s and 60 MB for 2,000 cues of 512 channels.
 
-src/store.stet is the engine's interface, and stores any bytes. src/cues.stet is the cue stack, and
-src/sheet.stet reads and applies sheets.
+src/store.stet is the engine's interface, and stores any bytes. src/cues.stet is the cue stack,
+src/sheet.stet reads and applies sheets, and src/undo.stet finds what an undo brings back.
 
 ## What's proved
 **The cues**
@@ -111,8 +127,9 @@ src/sheet.stet reads and applies sheets.
 - With `--replace`, edits that set each of a show's cues in order give exactly those cues. That the
   text from `list` is read as those edits is only tested.
 - A command commits at most once. What's committed is the stack that was found in the file, or an
-  empty one for `--replace`, with the whole edit or sheet made. The confirmation is printed only
-  after that commit has succeeded.
+  empty one for `--replace`, with the whole edit or sheet made. For `undo` it's the other generation's
+  stack, and only if that generation passes. The confirmation is printed only after that commit has
+  succeeded.
 - `list` prints a line for each cue of the generation that was opened, in order.
 
 **Opening**
@@ -147,9 +164,13 @@ src/sheet.stet reads and applies sheets.
   and no warning. The generation before still passes, with the contents that it had.
 - While the header is as it was or can't be read, the generation before opens, with the contents that
   it had, whatever has become of the new pages. This leaves out a file that had been cut short.
-- The bytes that `init` saves open with the contents that were given, under both headers.
+- The bytes that `init` saves open with the contents that were given, under both headers, and have
+  nothing to undo.
+- After any finished edit, even one that followed a fallback, an undo finds the generation that the
+  edit opened. Once the undo is written, the file opens with exactly the cues from before that edit.
+- Two finished undos in a row leave the cues as they were.
 
-The last three are about a file's bytes. They assume that the disk keeps the pages that aren't
+The last five are about a file's bytes. They assume that the disk keeps the pages that aren't
 written, and that a half-written header fails its checksum. No proof covers what a real disk does in a
 crash, or damage that happens to match a checksum. Apart from the choice of generation, the proofs
 don't rule out a panic or running out of memory.
@@ -161,7 +182,8 @@ don't rule out a panic or running out of memory.
 ## What's only tested
 - That all this adds up to surviving a crash. On a simulated disk, commands meet a kill, a power cut
   and a disk error at each file operation, and commits meet runs of disk errors and of power cuts that
-  garble torn pages. test/kill.py sends the built program 400 real kills, and reads the file for itself.
+  garble torn pages. test/kill.py sends the built program 500 real kills, during single edits and undos,
+  and reads the file for itself.
 - What each command prints past bad sectors: every set of a small show's pages, with errors that last
   and errors that pass. test/faults.sh gives read errors to the built program and to the `dd` above.
 - That a failed write or sync of the show brings only the program's own line. test/faults.sh fails
@@ -175,7 +197,8 @@ don't rule out a panic or running out of memory.
 - That an edit in one place writes only the pages near it, that free pages are reused, and that pages
   which a failed sync added to the file are cut off again.
 - That an edit through a link syncs the folder that the file is really in.
-- That a file from the first version still opens.
+- That a refused command, or an edit that couldn't be saved, doesn't use up the undo.
+- That a file from the first version still opens, and that its last edit can be undone.
 
 ## Limits
 **After a disk error, copy the show to a sound disk at once, and use the copy.** When a sync has
@@ -189,6 +212,11 @@ are then lost. Each ends in a warning or a refusal, and each can cost the whole 
   is first filled. This needs no power cut.
 - **The file has just been copied into place,** and the first edit's first sync fails. This needs no
   power cut either.
+
+A header that never reaches the disk can also mislead `undo`. After one more edit and a restart, the
+other generation is the one that this header should have replaced. If that still passes, `undo` brings
+it back, though it's older than what the edit found. The confirmation names it, and a second `undo`
+takes it back.
 
 If `init` meets a disk error and its new file then fails to close too, the runtime adds a line of its
 own about `Disk.close`. It can be ignored.
