@@ -117,6 +117,13 @@ src/store.stet is the engine's interface, and stores any bytes. src/cues.stet is
 src/sheet.stet reads and applies sheets, and src/undo.stet finds what an undo brings back.
 
 ## What's proved
+The proofs cover what the program decides and what it writes to the show. Three jobs around every rule
+below are only tested:
+- Turning what you type, or a sheet's text, into the right command and edits.
+- Showing the answer: the number, fade and levels on each line of `list`, the words of each message,
+  that a warning reaches you, and the exit code.
+- That a command isn't stopped for some reason other than those given here.
+
 **The cues**
 - Cues stay in order, one to a number. An edit does just what it names, to each cue of a range, and
   leaves every other cue as it was. It's refused exactly when it finds no cue to act on, or needs a
@@ -124,19 +131,18 @@ src/sheet.stet reads and applies sheets, and src/undo.stet finds what an undo br
 - A move or a copy loses and overwrites no cue, and alters no fade or level.
 - A sheet is used only once it has been read to its end, which is before the show is opened. Its edits
   act in order, each on what the last left, and the first that's refused refuses them all.
-- With `--replace`, edits that set each of a show's cues in order give exactly those cues. That the
-  text from `list` is read as those edits is only tested.
-- A command commits at most once. What's committed is the stack that was found in the file, or an
-  empty one for `--replace`, with the whole edit or sheet made. For `undo` it's the other generation's
-  stack, and only if that generation passes. The confirmation is printed only after that commit has
-  succeeded.
+- Applying a show's listed cues with `--replace` gives exactly those cues. Printing the listing and
+  reading it back are only tested.
+- A command commits at most once, and confirms only after that has succeeded. It saves the file's cues
+  with the whole edit or sheet made, starting from no cues for `--replace`.
+- `undo` saves the other generation's cues, and only if that generation passes.
 - `list` prints a line for each cue of the generation that was opened, in order.
 
 **Opening**
 - A page counts as unreadable exactly when a read of it failed. The other pages are taken just as the
   file holds them, if nothing changes it meanwhile.
-- `list` and `verify` warn exactly when a page is unreadable, even if they then refuse the file. An
-  edit can't commit once a read has failed. That the messages name every such page is only tested.
+- `list` and `verify` warn of unreadable pages exactly when there are some, even if they then refuse
+  the file. An edit can't commit once a read has failed.
 - A table or data page is accepted exactly when it could be read, is all there and matches its
   checksum, and any one changed byte fails that. A header is accepted only if it could be read and
   matches its own, and reads back as written.
@@ -146,11 +152,11 @@ src/sheet.stet reads and applies sheets, and src/undo.stet finds what an undo br
   none. That choice ends without a panic, whatever the file holds.
 - A generation that passes still opens, unless a newer one does, whatever becomes of the pages that
   aren't its own header, table or data.
-- Opening the cues warns of a fallback exactly when a header isn't accepted or a newer one was passed
-  over, and no edit is saved, and no `list` or `verify` finishes, without opening them that way.
-- When `verify` finishes, it returns 0 exactly when both generations pass.
-- A file is read only once it's locked, and has then been seen to still have its name. An edit's lock
-  is exclusive, and isn't unlocked early.
+- Each edit that's saved, and each `list` or `verify` that finishes, warns of a fallback exactly when a
+  header isn't accepted or a newer generation was passed over.
+- When `verify` finishes, it finds the show sound exactly when both generations pass.
+- A command locks the show, and checks that it wasn't replaced meanwhile, before reading it. An edit
+  shares its lock with nobody, and keeps it until it has finished writing.
 
 **A commit**
 - It writes only to the header that isn't current and to pages that neither header reaches, and never
@@ -162,18 +168,20 @@ src/sheet.stet reads and applies sheets, and src/undo.stet finds what an undo br
 **What's found afterward** (src/guarantees.stet)
 - Once the pages and the header are written, the file opens with exactly the contents that were given,
   and no warning. The generation before still passes, with the contents that it had.
-- While the header is as it was or can't be read, the generation before opens, with the contents that
-  it had, whatever has become of the new pages. This leaves out a file that had been cut short.
-- The bytes that `init` saves open with the contents that were given, under both headers, and have
-  nothing to undo.
+- If an edit stops before its header is whole, the generation before opens, with the contents that it
+  had, whatever has become of the new pages. For a file that had been cut short, this is only tested.
+- A new file passes under both headers, and has nothing to undo. That `init` puts an empty stack in it
+  is only tested.
 - After any finished edit, even one that followed a fallback, an undo finds the generation that the
   edit opened. Once the undo is written, the file opens with exactly the cues from before that edit.
 - Two finished undos in a row leave the cues as they were.
 
-The last five are about a file's bytes. They assume that the disk keeps the pages that aren't
-written, and that a half-written header fails its checksum. No proof covers what a real disk does in a
-crash, or damage that happens to match a checksum. Apart from the choice of generation, the proofs
-don't rule out a panic or running out of memory.
+The last five assume that a half-written header fails its checksum, and that the disk really holds, and
+keeps, what each command read and wrote. After a disk error it may not, and then an edit can be lost or
+an undo can bring back older cues (see Limits).
+
+No proof covers what a real disk does in a crash, or damage that happens to match a checksum. Apart
+from the choice of generation, the proofs don't rule out a panic or running out of memory.
 
 ## What's checked at run time
 - The ranges of numbers, fades and levels, on the command line and in the file, and the order of the
