@@ -53,3 +53,66 @@ Already settled: a pipe that's cut short is taken for a whole sheet. It can alte
 cues, since `1=100` cut to `1=10` loads. `undo` brought the show back.
 
 Not tried: real power cuts, and the two losses in Limits that need a sync to drop data pages.
+
+## 2027-01-06, second review, at a2e4be5
+One rare bug, in which an edit that "wasn't saved" is there. The code is as the first review found it,
+so its findings stand.
+
+### Tried, on the built program
+- 5,100 runs with a kill or an error at each system call in turn, of `init`, `add`, `move`, `copy`, `apply`,
+  `undo`, `list` and `verify`. Some were on a show that was cut short, had fallen back or was behind a link.
+- 3,900 imitated power cuts, made by replaying an edit's real writes with sectors lost or garbled. Each
+  left the cues from before or after the edit.
+- 400 edits and 80 undos against a model, as the table grew and shrank past 255 and 510 entries. No edit
+  there wrote more than three data pages.
+- 60 `init`s at once, a killed one, and names of 255 bytes. Links that were repointed, and folders that
+  were renamed, during a wait for the lock or the sheet.
+- Sheets from a terminal that hangs up, a socket that's reset, a non-blocking pipe, and in UTF-16.
+- A sheet of a million `change` lines took 5 s. Renumbering with a `move` for each cue took 0.3 s for
+  5,000 cues, and 40 s for 50,000, which is the kind of sheet that Limits warns of.
+
+### Bug
+**1. On a show that was cut short, an edit can say that it wasn't saved, and yet be there.** Trying it
+again then makes it twice. It's rare: it took a cut within the last page, and then a disk error while the
+lost edit was being made again. I saw it only where that edit was the first after `init` or after a fallback.
+
+    cues show init && cues show add 1 1=100
+    truncate -s -1 show
+    cues show list      # warns, and has no cues
+    strace -o /dev/null -e inject=fsync:error=EIO:when=3 cues show add 1 1=100
+    cues show list
+
+Right: the second `add` says "the edit wasn't saved" and exits with 1, so `list` should be as it was.
+README.md says that if an edit stops before its header is whole, the generation before opens, and calls
+that tested for a file that was cut short. But `list` prints cue 1, with no warning, and `verify` passes.
+
+Here it leaves every cue with the wrong number:
+
+    cues tour init && seq -f 'add %g 1=100' 2000 | cues tour apply -
+    printf x | dd of=tour conv=notrunc status=none   # damages the older header
+    cues tour move 1-9999 2
+    truncate -s -2048 tour                           # loses the move, so the first cue is 1 again
+    strace -o /dev/null -e inject=fsync:error=EIO:when=3 cues tour move 1-9999 2   # "wasn't saved"
+    cues tour move 1-9999 2
+
+Right: the first cue is 2. It's 3.
+
+### Gaps, for the owner to decide
+1. **README.md's advice to copy or move a show under `flock` can destroy the only copy.** If the show isn't
+   there, `flock` creates an empty file of that name. So running `flock show mv show safe/` twice leaves
+   safe/show with 0 bytes, and exits with 0, where a plain `mv` refuses. Once the show is gone,
+   `flock show cp show backup` and README.md's `dd` line empty the copy too. `cues` plays no part in it.
+2. **An edit after a fallback discards the damaged generation without asking,** as NOTES.md says. It does so
+   even if the warning can't be written: with `2>/dev/full`, `add` exits with 0, and `verify` then passes.
+3. **A `change` that names no fade or level uses up the undo.** After `delete 3` and a half-typed `change 2`,
+   which is confirmed, `undo` can't bring cue 3 back.
+4. **The two losses in Limits that the first review left are as bad as it says,** with zeros standing for the
+   dropped pages. `verify` passed in both until then. The fresh copy was then refused, and the file that had
+   been cut short lost a confirmed sheet, with a warning.
+5. **`--fade` can be given twice,** and the last wins: `add 5 --fade 1 --fade 20` fades in 20 s. A channel
+   that's named twice is refused as a likely slip.
+6. **If closing a file that was only read fails, a notice says that "its last writes may be lost",** and to
+   call `Disk.close`. With `strace -e inject=close:error=EIO`, `list`, `verify` and `apply` print it, and succeed.
+7. **If `init` can't sync the folder, it exits with 1 but leaves the show,** so a second `init` is refused.
+
+Not tried: real power cuts, network or FAT disks, and file permissions, since everything ran as root.
