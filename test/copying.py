@@ -1,14 +1,25 @@
 #!/usr/bin/env python3
 """Runs README.md's commands for copying a show, just as they're shown there."""
 import contextlib
+import fcntl
+import itertools
 import os
 import re
 import subprocess
 import tempfile
+import time
 from pathlib import Path
 
 README = (Path(__file__).resolve().parent.parent / "README.md").read_text()
-SHOW = "hamlet.cues"
+SHOW, BACKUP, MOVED, RESCUED = "hamlet.cues", "backup.cues", "safe/hamlet.cues", "safe/rescued.cues"
+
+# Each job's source and destination. Its command is the block after the paragraph that names it.
+JOBS = {
+    "Back up": (SHOW, BACKUP),
+    "Restore": (BACKUP, SHOW),
+    "Move": (SHOW, MOVED),
+    "Copy past bad sectors": (SHOW, RESCUED),
+}
 
 os.mkdir("bin")
 os.symlink(os.environ["PROGRAM"], "bin/cues")
@@ -19,8 +30,9 @@ def run(command):
     return subprocess.run(command, shell=True, capture_output=True, text=True, timeout=60)
 
 
-def make_show(name, cue):
-    assert run(f"cues {name} init && cues {name} add {cue}").returncode == 0
+def show_with(cue):
+    assert run(f"cues {cue} init && cues {cue} add {cue}").returncode == 0
+    return Path(str(cue)).read_bytes()
 
 
 def files():
@@ -28,15 +40,79 @@ def files():
 
 
 @contextlib.contextmanager
-def new_folder():
+def folder_with(contents):
     with tempfile.TemporaryDirectory(dir=os.getcwd()) as folder, contextlib.chdir(folder):
         os.mkdir("safe")
-        yield
+        for name, held in contents.items():
+            if held is not None:
+                Path(name).write_bytes(held)
+        yield files()
 
 
-# Copying a show that's gone leaves the last copy alone.
-with new_folder():
-    make_show(f"safe/{SHOW}", 1)
-    before = files()
-    run(re.search(r"^    (.* dd .*)$", README, re.M)[1].replace("/sound/disk", "safe"))
-    assert files() == before, {name: len(held) for name, held in files().items()}
+def command_for(job):
+    return re.search(rf"^\*\*{job}\b.*?\n\n(    .*?)\n\n", README, re.M | re.S)[1]
+
+
+FIRST, SECOND, THIRD = show_with(1), show_with(2), show_with(3)
+
+# Whichever files are missing or spoiled, no command that takes the lock, even if it's run twice,
+# turns a show into something else, or removes one without leaving a copy.
+blocks = re.findall(r"(?:^    .*\n)+", README, re.M) + re.findall(r"`([^`\n]* [^`\n]*)`", README)
+locking = [block for block in blocks if "flock" in block]
+assert locking
+states = [[None, b"", bytes(len(show)), show] for show in (FIRST, SECOND, THIRD)]
+for command, (show, backup, other) in itertools.product(locking, itertools.product(*states)):
+    with folder_with({SHOW: show, BACKUP: backup, MOVED: other, RESCUED: other}) as before:
+        for _ in range(2):
+            run(command)
+            after = files()
+            for name, held in before.items():
+                if held in (FIRST, SECOND, THIRD):
+                    is_moved = name not in after and held in after.values()
+                    assert is_moved or after.get(name) in (FIRST, SECOND, THIRD), (command, name)
+
+for job, (source, destination) in JOBS.items():
+    command = command_for(job)
+    replaces = job in ("Back up", "Restore")
+
+    def finished(held):
+        return {destination: held} if job == "Move" else {source: held, destination: held}
+
+    # It does its job, but only a backup or a restore replaces a file.
+    for earlier in (None, SECOND):
+        with folder_with({source: FIRST, destination: earlier}) as before:
+            is_done = run(command).returncode == 0
+            assert is_done == (replaces or earlier is None), job
+            assert files() == (finished(FIRST) if is_done else before), job
+
+        with folder_with({destination: earlier}) as before:
+            assert run(command).returncode != 0 and files() == before, job
+
+    # A full disk spoils neither file.
+    with folder_with({source: FIRST, destination: SECOND if replaces else None}) as before:
+        assert run(f"ulimit -f 0; {command}").returncode != 0, job
+        assert files().items() >= before.items(), job
+
+    # It waits for an edit. A shared lock lets the command's own `list` by, so the copying has to wait.
+    for lock in (fcntl.LOCK_EX, fcntl.LOCK_SH):
+        with folder_with({BACKUP: FIRST, SHOW: SECOND}) as before, open(SHOW, "r+b") as editing:
+            fcntl.flock(editing, lock)
+            waiting = subprocess.Popen(command, shell=True, stdout=subprocess.DEVNULL)
+            time.sleep(0.5)
+            assert waiting.poll() is None, job
+            assert files().get(destination) == before.get(destination), job
+            editing.write(THIRD)
+            editing.close()
+            assert waiting.wait(60) == 0, job
+            assert files()[destination] == (THIRD if source == SHOW else FIRST), job
+
+    # If the show is moved away during that wait, it's a missing source.
+    if source == SHOW:
+        with folder_with({SHOW: FIRST, BACKUP: SECOND}), open(SHOW, "rb") as moving:
+            fcntl.flock(moving, fcntl.LOCK_SH)
+            waiting = subprocess.Popen(command, shell=True)
+            time.sleep(0.5)
+            os.rename(SHOW, "elsewhere")
+            before = files()
+            moving.close()
+            assert waiting.wait(60) != 0 and files() == before, job
