@@ -23,6 +23,7 @@
 10. A move or a copy never loses or overwrites a cue, or alters a fade or a level.
 11. After a confirmed undo, `list` prints exactly the cues that it did before the edit that was undone.
 12. Two confirmed undos in a row leave my cues as they were.
+13. Following README.md's commands for copying never empties a show or a backup.
 
 ## Other rules
 - Only `init` creates a file, and it never replaces one. A new file has generations 1 and 0, both empty.

@@ -75,16 +75,10 @@ An undo of 2,000 cues of 512 channels takes about 0.1 s and 80 MB.
 ## When something goes wrong
 If the newest generation or either header is damaged, each command warns on standard error
 and uses the generation that passes. The two generations share their unchanged pages, so damage to
-one of those spoils both. Keep a backup too. If commands may be running as you copy, restore or move the
-show, take its lock, as in `flock hamlet.cues cp backup.cues hamlet.cues`.
+one of those spoils both. Keep a backup too.
 
 If the disk can't read a page, `list` and `verify` name it in a warning, count it as damaged, and go
-on. An edit names it, and stops without writing anything. `cp` stops at a bad sector, so copy such a
-show to a sound disk like this, which puts zeros in place of each page that it can't read:
-
-    flock hamlet.cues dd if=hamlet.cues of=/sound/disk/hamlet.cues bs=4096 conv=noerror,sync,fsync
-
-Then `verify` the copy. If it falls back, keep the original too, since the error may pass.
+on. An edit names it, and stops without writing anything. Copy the show past its bad sectors, as below.
 
 | Exit code | Meaning |
 |-|-|
@@ -98,6 +92,45 @@ Then `verify` the copy. If it falls back, keep the original too, since the error
 | 141 | Standard output was a pipe that had been closed |
 
 An edit is saved before it's confirmed, so after 101, 102 or 141 it may be there. `list` tells.
+
+## Copying a show
+Each of these commands waits for an edit that's under way, and prints a last line if it has worked. If its
+source is missing, it fails, and creates or alters nothing. `safe` is a folder that you've made, on a
+sound disk. Use the files' own names, since a link would be replaced or removed, and not followed.
+
+**Back up** the show. The old backup stays until the new one is whole, or if the show doesn't open:
+
+    cues hamlet.cues list > /dev/null &&
+      ( flock 9 && test hamlet.cues -ef /dev/fd/9 &&
+        cp hamlet.cues backup.cues.part && sync backup.cues.part &&
+        mv backup.cues.part backup.cues && sync . && echo backed up ) 9< hamlet.cues
+
+**Restore** it, even if it's gone. The show stays until the copy is whole, or if the backup doesn't open:
+
+    cues backup.cues list > /dev/null &&
+      ( flock 9 && if test -e hamlet.cues; then exec 8< hamlet.cues && flock 8; fi &&
+        cp backup.cues hamlet.cues.part && sync hamlet.cues.part &&
+        mv hamlet.cues.part hamlet.cues && sync . && echo restored ) 9< backup.cues
+
+**Move** it. This fails if `safe` already has a file of that name:
+
+    ( flock 9 && test hamlet.cues -ef /dev/fd/9 && test ! -e safe/hamlet.cues &&
+      cp -p hamlet.cues safe/hamlet.cues.part && sync safe/hamlet.cues.part &&
+      mv safe/hamlet.cues.part safe/hamlet.cues && sync safe && rm hamlet.cues &&
+      echo moved ) 9< hamlet.cues
+
+**Copy past bad sectors,** where `cp` would stop. This puts zeros in place of each page that it can't
+read, and never replaces a file either:
+
+    ( flock 9 && test hamlet.cues -ef /dev/fd/9 &&
+      dd if=hamlet.cues of=safe/rescued.cues bs=4096 conv=excl,noerror,sync,fsync &&
+      sync safe && echo copied ) 9< hamlet.cues
+
+Then `verify` the copy. If it falls back, keep the original too, since the error may pass.
+
+The `-ef` test stops a command whose show was replaced while it waited, so run it again. One that fails
+partway may leave a `.part` file, which you can remove. Never give `flock` a show's name, since it makes
+an empty file if there's none.
 
 ## The file
 Pages are 4,096 bytes, numbers are little-endian, and the checksum is CRC-64/XZ.
@@ -193,7 +226,9 @@ from the choice of generation, the proofs don't rule out a panic or running out 
   garble torn pages. test/kill.py sends the built program 500 real kills, during single edits and undos,
   and reads the file for itself.
 - What each command prints past bad sectors: every set of a small show's pages, with errors that last
-  and errors that pass. test/faults.sh gives read errors to the built program and to the `dd` above.
+  and errors that pass. test/faults.sh gives read errors to the built program.
+- The commands in "Copying a show", which test/copying.py runs as they're shown: on missing, empty and
+  spoiled files, during an edit, with no room to write and past a bad sector. It cuts no power.
 - That a failed write or sync of the show brings only the program's own line. test/faults.sh fails
   each in turn, and is skipped where strace can't run.
 - That the lock makes commands take turns, so that a reader never sees an edit that's then taken back,

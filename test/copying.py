@@ -5,6 +5,7 @@ import fcntl
 import itertools
 import os
 import re
+import shlex
 import subprocess
 import tempfile
 import time
@@ -28,6 +29,10 @@ os.environ["PATH"] = os.path.abspath("bin") + os.pathsep + os.environ["PATH"]
 
 def run(command):
     return subprocess.run(command, shell=True, capture_output=True, text=True, timeout=60)
+
+
+def start(command):
+    return subprocess.Popen(command, shell=True, stdout=subprocess.DEVNULL, stderr=subprocess.STDOUT)
 
 
 def show_with(cue):
@@ -97,7 +102,7 @@ for job, (source, destination) in JOBS.items():
     for lock in (fcntl.LOCK_EX, fcntl.LOCK_SH):
         with folder_with({BACKUP: FIRST, SHOW: SECOND}) as before, open(SHOW, "r+b") as editing:
             fcntl.flock(editing, lock)
-            waiting = subprocess.Popen(command, shell=True, stdout=subprocess.DEVNULL)
+            waiting = start(command)
             time.sleep(0.5)
             assert waiting.poll() is None, job
             assert files().get(destination) == before.get(destination), job
@@ -110,9 +115,24 @@ for job, (source, destination) in JOBS.items():
     if source == SHOW:
         with folder_with({SHOW: FIRST, BACKUP: SECOND}), open(SHOW, "rb") as moving:
             fcntl.flock(moving, fcntl.LOCK_SH)
-            waiting = subprocess.Popen(command, shell=True)
+            waiting = start(command)
             time.sleep(0.5)
             os.rename(SHOW, "elsewhere")
             before = files()
             moving.close()
             assert waiting.wait(60) != 0 and files() == before, job
+
+# A bad sector stops the other jobs. The copy past it keeps the later pages in their places.
+if run("strace -o /dev/null true").returncode == 0:
+    for job, (source, destination) in JOBS.items():
+        with folder_with({source: FIRST, BACKUP if source == SHOW else SHOW: SECOND}) as before:
+            # `cp` has to read for itself, and the third read is page 2's only for `dd`.
+            faults = "-e inject=ioctl,copy_file_range:error=ENOSYS -e inject=read:error=EIO:when="
+            faults += "3" if destination == RESCUED else "1"
+            strace = f"strace -f -o /dev/null -P {shlex.quote(os.path.abspath(source))} {faults}"
+            code = run(f"{strace} sh -c {shlex.quote(command_for(job))}").returncode
+            assert (code == 0) == (destination == RESCUED), job
+            assert files().items() >= before.items(), job
+            if code == 0:
+                assert files()[RESCUED] == FIRST[:8192] + bytes(4096) + FIRST[12288:]
+                assert run(f"cues {RESCUED} list").stdout == "cue 1  fade 0s  blackout\n"

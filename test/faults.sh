@@ -46,15 +46,6 @@ cues: the edit wasn't saved: show: the system reported an error
 exit 1
 END
 
-# README.md's way to copy a show keeps the pages after a bad sector in their places.
-failing read 3 flock show dd if=show of=copy bs=4096 conv=noerror,sync,fsync 2> err
-grep -q 'error reading' err
-expect "$PROGRAM" copy verify <<END
-current: generation 3 (header A) passes, with 2 cues
-other:   generation 2 (header B) passes
-exit 0
-END
-
 # Fails each of a command's calls of one kind in turn: once, and then from there on. Every time, the
 # command has to fail with one line of its own. Any further arguments are for strace.
 fail_each() {
