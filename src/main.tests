@@ -639,6 +639,23 @@ test "an edit to a file that was cut short is complete or absent too" with scena
   })
 }
 
+test "an edit that wasn't saved doesn't bring back the one that was cut off" with scenarios {
+  with_tool(() => {
+    for command in ["init", "add 1 1=100"] { expect run_command("show {command}").exit_code == 0 }
+    write_file("show", show_bytes()[..6 * 4096 - 1])
+    before = run_command("show list")
+    expect before.stdout == "" and before.stderr.contains("falling back to generation 1")
+
+    set_disk_fault(:error_after(each(0..3)))
+    failed = run_command("show add 1 1=100")
+    set_disk_fault(:ok)
+    expect failed.stderr.contains("cues: the edit wasn't saved: ")
+    expect run_command("show list") == before
+    expect run_command("show add 1 1=100").stdout == "added cue 1 (generation 3)\n"
+    expect run_command("show list") == printed("cue 1  fade 0s  1=100\n")
+  })
+}
+
 // An edit syncs the file and its folder, then its pages, and then its header.
 test "a failed sync is reported, and the file is still usable" with scenarios {
   good_syncs = each(0..4)
