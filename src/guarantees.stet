@@ -67,9 +67,6 @@ pub proof fn an_unfinished_commit_is_absent(
   require before.is_from(image) and plan.next_generation(image, before, contents) == next
   require keeps_other_pages(image, next, after)
   require pages.is_unchanged(image, after, next.slot.page) or header.read(after, next.slot) is none
-
-  // Otherwise the gap that's left as the file grows might happen to hold what was cut off.
-  require not lacks_pages(image, before)
   claim recovery.recover(after).current.header == before.current.header
   claim recovery.recover(after).current.contents(after) == before.current.contents(image)
 

@@ -245,6 +245,52 @@ test "disk errors and power cuts in any order lose nothing confirmed" (attempts:
   expect read("show").contents() == saved
 }
 
+// An edit makes fewer changes than this.
+const many_changes = 14
+
+// Fails each of the edit's changes in turn, and cuts the power at each.
+fn expect_all_or_nothing(before: Snapshot, edited: [u8]) {
+  for changes in 0..=many_changes {
+    for cuts_power in [false, true] {
+      io.save("show", before.image.bytes)
+      editor = open_to_edit("show")
+      if cuts_power { Disk.power_loss_after = changes } else { Disk.failing_changes = [changes] }
+      is_confirmed = (editor.commit(edited) > 0) catch e {
+        expect changes < many_changes and (cuts_power or e is CommitFailure.not_saved(_))
+        false
+      }
+
+      Disk.failing_changes = []
+      if cuts_power { Disk.restart(changes) }
+
+      found = read("show")
+      is_new = found.recovered.current.number()
+        > max(before.recovered.current.number(), before.recovered.other?.number() else 0)
+      expect is_new == is_confirmed or (is_new and cuts_power)
+      expect found.contents() == if is_new { edited } else { before.contents() }
+      if before.recovered.fell_back() { expect is_new or found.recovered.fell_back() }
+    }
+  }
+}
+
+// Zeros are what fills a gap, so pages that end in them are the likeliest to come back.
+test "however a show was damaged or cut short, an edit that stops leaves what was there" {
+  set_time_limit(120s)
+  versions = [noise(10, 1), concat([noise(3000, 2), List.filled(3000, u8(0))]), noise(9000, 3)]
+  made = versions[..each(1..=3)]
+  create("show", "one")
+  for contents in made { expect save(contents) }
+
+  var image = io.read("show")
+  if each<u32?>(none, 0, 1, 4, 5) is some(page) { images.damage(edit image, page) }
+  image.truncate(image.size - each(0, 1, page_size - 1, page_size, page_size + 1))
+  before = Snapshot.of(Image { bytes: image }) catch _ { return }
+
+  // The edit may be the one that was lost, or begin as that did, or be another.
+  last = made[made.size - 1]
+  expect_all_or_nothing(before, each(last, last + noise(page_size, 4), noise(5000, 5)))
+}
+
 test "a read error stops an edit, and isn't taken for damage once it has passed" {
   create("show", "one")
   expect save("two")
