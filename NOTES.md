@@ -24,6 +24,8 @@
 11. After a confirmed undo, `list` prints exactly the cues that it did before the edit that was undone.
 12. Two confirmed undos in a row leave my cues as they were.
 13. Following README.md's commands for copying never empties a show or a backup.
+14. If I'm told that an edit wasn't saved, and nothing else has touched the show, `list` prints the cues
+    that it did before, even on a show that was damaged or cut short.
 
 ## Other rules
 - Only `init` creates a file, and it never replaces one. A new file has generations 1 and 0, both empty.
@@ -51,6 +53,7 @@
 - Opening never repairs. A fallback's warning repeats until the next edit replaces the bad header.
 - An edit may follow a fallback. It warns, builds on the generation that verified, and overwrites the
   damaged one's header, so whatever only the damaged generation held is then gone for good.
+  If the show was cut short, that's so even if the edit then isn't saved, though the warning stays.
 - A header that's damaged or unreadable always brings the fallback warning, since it may have been the
   newer one. Damage to just the older generation's pages doesn't, and only `verify` reports it.
 - Any error in reading a page makes it unreadable for that command, which doesn't try it again. An

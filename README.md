@@ -146,6 +146,10 @@ An edit writes its changed data pages and a new table to pages that neither head
 syncs. Then it overwrites the header that isn't current, syncs again, and confirms. Each command
 reads and verifies the whole file, which takes under 0.1 s and 60 MB for 2,000 cues of 512 channels.
 
+If the file was cut short, making it longer could make a lost generation pass again. So an edit first
+replaces that generation's header with a *tombstone*, and syncs. This is a header with the same number,
+whose pointer uses 0 bytes of the damaged page, so that it can never pass.
+
 src/store.stet is the engine's interface, and stores any bytes. src/cues.stet is the cue stack,
 src/sheet.stet reads and applies sheets, and src/undo.stet finds what an undo brings back.
 
@@ -195,14 +199,16 @@ below are only tested:
 - It writes only to the header that isn't current and to pages that neither header reaches, and never
   cuts a reached page off the file. Its generation is higher than either header's.
 - It syncs what earlier runs left, writes and syncs the new pages, and then writes and syncs the header.
-  It writes nothing else, except the old header if that last step fails, and to no other file.
+  On a file that lacks a page which a header reaches, it writes and syncs a tombstone before any page.
+  It writes nothing else, except the header that it replaced if the last step fails, and to no other file.
 - It says that an edit wasn't saved only if the header was never written, or has been put back.
 
 **What's found afterward** (src/guarantees.stet)
 - Once the pages and the header are written, the file opens with exactly the contents that were given,
   and no warning. The generation before still passes, with the contents that it had.
-- If an edit stops before its header is whole, the generation before opens, with the contents that it
-  had, whatever has become of the new pages. For a file that had been cut short, this is only tested.
+- If an edit stops before its header is whole, or puts back the one that it replaced, the generation
+  before opens, with the contents that it had, whatever has become of the new pages. That includes a file
+  that was damaged or cut short, whatever fills the gap as it grows.
 - A new file passes under both headers, and has nothing to undo. That `init` puts an empty stack in it
   is only tested.
 - After any finished edit, even one that followed a fallback, an undo finds the generation that the

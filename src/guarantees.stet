@@ -56,6 +56,22 @@ pub proof fn a_finished_commit_opens(
   is_examined(after, before.current)
 }
 
+// The commit stopped before its header was whole, or has put back the one that it replaced. Until
+// any tombstone is there, it writes no page, so the file hasn't grown.
+pub spec fn is_unfinished(image: Image, next: Plan, after: Image) -> Bool {
+  keeps_other_pages(image, next, after)
+    and (header.read(after, next.slot) is none
+      or header.read(after, next.slot) == next.tombstone
+      or (pages.is_unchanged(image, after, next.slot.page)
+        and (next.tombstone is none or has_no_new_pages(image, after))))
+}
+
+spec fn has_no_new_pages(image: Image, after: Image) -> Bool {
+  every page: u32 {
+    if pages.is_there(after, page) { pages.is_there(image, page) }
+  }
+}
+
 // Until the new header is whole, the same generation opens, with the same contents.
 pub proof fn an_unfinished_commit_is_absent(
   image: Image,
@@ -65,24 +81,20 @@ pub proof fn an_unfinished_commit_is_absent(
   after: Image,
 ) {
   require before.is_from(image) and plan.next_generation(image, before, contents) == next
-  require keeps_other_pages(image, next, after)
-  require pages.is_unchanged(image, after, next.slot.page) or header.read(after, next.slot) is none
+  require is_unfinished(image, next, after)
   claim recovery.recover(after).current.header == before.current.header
   claim recovery.recover(after).current.contents(after) == before.current.contents(image)
 
   a_commit_spares(image, before, contents, next, after)
   current_survives(image, before, after)
   is_examined(after, before.current)
-  if before.other is some(other) and header.read(after, next.slot) is not none {
-    other_survives(image, before, after, other)
-    is_examined(after, other)
-  }
-}
-
-// A header reaches a page that isn't there, as when the file has been cut short.
-pub spec fn lacks_pages(image: Image, recovered: Recovered) -> Bool {
-  any page: u32 {
-    plan.is_reached(recovered, page) and not pages.is_there(image, page)
+  if recovery.examine(after, next.slot) is some(found) {
+    if next.tombstone == found.header {
+      prove not found.is_intact()
+    } else if before.other is some(other) {
+      other_survives(image, before, after, other)
+      is_examined(after, other)
+    }
   }
 }
 
@@ -213,7 +225,8 @@ proof fn current_survives(image: Image, before: Recovered, after: Image) {
 }
 
 proof fn other_survives(image: Image, before: Recovered, after: Image, other: Generation) {
-  require before.is_from(image) and spares(image, before, after) and not lacks_pages(image, before)
+  require before.is_from(image) and spares(image, before, after)
+  require not plan.lacks_pages(image, before) or has_no_new_pages(image, after)
   require before.other == other and pages.is_unchanged(image, after, other.slot.page)
   claim other.is_in(after)
 

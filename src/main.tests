@@ -631,11 +631,11 @@ test "an edit that replaces a damaged generation is complete or absent too" with
   })
 }
 
-// The proof that an unfinished commit is absent leaves this case out.
 test "an edit to a file that was cut short is complete or absent too" with scenarios {
+  set_time_limit(120s)
   with_show(() => {
     write_file("show", show_bytes()[..each(6 * 4096, 7 * 4096 + 100)])
-    check_all_or_nothing("show add 5", reads: ["show list"])
+    check_all_or_nothing(each("show add 5", "show add 2 2=50"), reads: ["show list"])
   })
 }
 
@@ -646,7 +646,7 @@ test "an edit that wasn't saved doesn't bring back the one that was cut off" wit
     before = run_command("show list")
     expect before.stdout == "" and before.stderr.contains("falling back to generation 1")
 
-    set_disk_fault(:error_after(each(0..3)))
+    set_disk_fault(:error_after(each(0..4)))
     failed = run_command("show add 1 1=100")
     set_disk_fault(:ok)
     expect failed.stderr.contains("cues: the edit wasn't saved: ")

@@ -8,6 +8,7 @@ import ./split
 
 pub data Plan {
   used_pages: Int,      // neither header reaches a page from here on
+  tombstone: Header?,   // this has to be in `slot` before anything else is written
   writes: List<Write>,  // the changed pages and the new table
   slot: Slot,
   header: Header,
@@ -41,6 +42,31 @@ fn add_pages(edit reached: Set<u32>, generation: Generation) {
 
   for link in generation.table.chain { reached.add(link.page) }
   for entry in generation.table.entries { reached.add(entry.page) }
+}
+
+// A header reaches a page that isn't there, as when the file has been cut short.
+pub spec fn lacks_pages(image: Image, recovered: Recovered) -> Bool {
+  any page: u32 {
+    is_reached(recovered, page) and not pages.is_there(image, page)
+  }
+}
+
+// As a file grows, the gap may happen to hold just what was cut off, as zeros do if that was
+// padding. A lost generation would then pass again. So its header first gives way to one that has
+// the same number and is damaged at the same page, but can never pass, since no table page is
+// empty.
+fn tombstone_for(image: Image, recovered: Recovered, reached: Set<u32>) -> Header? {
+  proved require recovered.is_from(image)
+  proved require every page: u32 { reached.has(page) == is_reached(recovered, page) }
+  claim (result is not none) == lacks_pages(image, recovered)
+  claim if result is some(tombstone) {
+    tombstone.table.used == 0 and tombstone.generation == recovered.other?.number()
+  }
+
+  other = try recovered.other
+  damaged_page = try other.damaged_page
+  if reached.all(page => pages.page_at(image, page) is not none) { return none }
+  Header { generation: other.number(), table: Pointer { page: damaged_page, used: 0, checksum: 0 } }
 }
 
 // The pointer leads to a whole table, whose pages all pass and hold just these contents.
@@ -77,6 +103,14 @@ pub fn next_generation(image: Image, recovered: Recovered, contents: [u8]) -> Pl
     }
   }
 
+  claim if succeeds {
+    match result.tombstone {
+      some(tombstone) =>
+        tombstone.table.used == 0 and tombstone.generation == recovered.other?.number()
+      none => not lacks_pages(image, recovered)
+    }
+  }
+
   // The table is new even if the contents aren't, which is how an undo knows of the edit.
   claim if succeeds { result.header.table != recovered.current.header.table }
 
@@ -104,6 +138,7 @@ pub fn next_generation(image: Image, recovered: Recovered, contents: [u8]) -> Pl
   var used_pages = header_pages
   for page in reached { used_pages = max(used_pages, Int(page) + 1) }
 
+  tombstone = tombstone_for(image, recovered, reached)
   var shadow = Shadow.new(reached)
   table = lay_out(
     edit shadow,
@@ -113,6 +148,7 @@ pub fn next_generation(image: Image, recovered: Recovered, contents: [u8]) -> Pl
   )
   Plan {
     used_pages,
+    tombstone,
     writes: shadow.writes,
     slot: recovered.current.slot.other(),
     header: Header { generation, table },

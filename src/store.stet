@@ -1,7 +1,7 @@
 // The storage engine's file. It holds one string of bytes, whose meaning is the caller's business.
 import file_details
 import io
-import ./header { Slot }
+import ./header { Header, Slot }
 import ./pages { Image, header_pages, page_size }
 import ./plan
 import ./recovery { Recovered }
@@ -235,24 +235,44 @@ pub fn Editor.commit(take self, contents: [u8]) -> u64 {
     }
   }
 
+  // If there's a tombstone, it's on the disk before any page is written.
+  claim before write_tombstone(_, slot, tombstone) {
+    not write_durably called and any plan.next_generation(_, _, _) returned next {
+      slot == next.slot and next.tombstone == tombstone
+    }
+  }
+
+  claim before write_durably(_, writes) {
+    any plan.next_generation(_, _, _) returned next {
+      write_tombstone returned _ or match next.tombstone {
+        some(tombstone) => writes == [Write { page: next.slot.page, bytes: tombstone.encode() }]
+        none => true
+      }
+    }
+  }
+
   // The pages are on the disk before the header is written, and the header is before this returns.
   claim before write_header(_, _, _) {
     any plan.next_generation(_, _, _) returned next { write_durably(_, next.writes) returned _ }
   }
 
   claim if succeeds {
-    write_durably.calls.size == 2 and any plan.next_generation(_, _, _) returned next {
-      write_header(_, next.slot, next.header.encode()) returned _
+    any plan.next_generation(_, _, _) returned next {
+      write_durably.calls.size == (if next.tombstone is none { 2 } else { 3 })
+        and write_header(_, next.slot, next.header.encode()) returned _
         and result == next.header.generation
     }
   }
 
-  // The header is the new one, or else the old one that's being put back.
+  // The header is the new one, or else the one that it replaced, which is being put back.
   claim before write_header(_, slot, bytes) {
     any plan.next_generation(_, _, _) returned next {
       slot == next.slot
         and if write_header called {
-          pages.has_page((old @snapshot).image, slot.page, bytes)
+          match next.tombstone {
+            some(tombstone) => bytes == tombstone.encode()
+            none => pages.has_page((old @snapshot).image, slot.page, bytes)
+          }
         } else {
           bytes == next.header.encode()
         }
@@ -289,6 +309,7 @@ fn Editor.write_generation(self, contents: [u8]) -> u64 {
   next = plan.next_generation(@snapshot.image, @snapshot.recovered, contents)
   {
     @prepare(next.used_pages)
+    if next.tombstone is some(tombstone) { write_tombstone(@file, next.slot, tombstone) }
     write_durably(@file, next.writes)
   } catch e {
     fail CommitFailure.not_saved(e)
@@ -296,7 +317,7 @@ fn Editor.write_generation(self, contents: [u8]) -> u64 {
 
   // This is the commit. Until the header is whole, nothing leads to the pages above.
   write_header(@file, next.slot, next.header.encode()) catch e {
-    @restore_header(next.slot) catch _ { fail CommitFailure.unconfirmed(e) }
+    @restore_header(next.slot, next.tombstone) catch _ { fail CommitFailure.unconfirmed(e) }
     fail CommitFailure.not_saved(e)
   }
 
@@ -324,10 +345,11 @@ fn sync_name(path: Path) {
 
 // A header whose sync failed still reads back, though the disk may never get it. The next run would
 // take it for current, and overwrite the only good one.
-fn Editor.restore_header(self, slot: Slot) {
+fn Editor.restore_header(self, slot: Slot, tombstone: Header?) {
   // After a failed sync, the first handle refuses every write. It still holds the lock.
   file = io.open_to_write(@path, create: false)
-  bytes = pages.page_at(@snapshot.image, slot.page) else panic("the headers come before the table")
+  found = pages.page_at(@snapshot.image, slot.page) else panic("the headers come before the table")
+  bytes = tombstone?.encode() else copy found
   {
     if not file.stat().is_same_file(@file.stat()) { fail file.error(:changed) }
     write_header(file, slot, bytes)
@@ -337,6 +359,12 @@ fn Editor.restore_header(self, slot: Slot) {
   }
 
   close(file)
+}
+
+// If this fails, nothing needs putting back. The file hasn't grown, so whatever is left in the slot
+// still can't pass, and the next edit writes the tombstone again.
+fn write_tombstone(file: io.File, slot: Slot, tombstone: Header) {
+  write_durably(file, [Write { page: slot.page, bytes: tombstone.encode() }])
 }
 
 fn write_header(file: io.File, slot: Slot, bytes: [u8]) {

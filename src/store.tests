@@ -276,6 +276,7 @@ fn expect_all_or_nothing(before: Snapshot, edited: [u8]) {
 // Zeros are what fills a gap, so pages that end in them are the likeliest to come back.
 test "however a show was damaged or cut short, an edit that stops leaves what was there" {
   set_time_limit(120s)
+  Disk.garbles_torn_writes = true
   versions = [noise(10, 1), concat([noise(3000, 2), List.filled(3000, u8(0))]), noise(9000, 3)]
   made = versions[..each(1..=3)]
   create("show", "one")
@@ -351,7 +352,7 @@ test "if the gap in a file that was cut short never reached the disk, opening fa
   io.save("show", io.read("show")[..6 * page_size])
 
   // These need more than the two free pages, so they use the gap at page 6.
-  Disk.syncs_before_failure = syncs_before_pages
+  Disk.syncs_before_failure = syncs_before_pages + 1  // The tombstone has one too.
   expect not save(noise(3 * page_size, 4))
   Disk.syncs_before_failure = none
   expect save(noise(3 * page_size, 5))
@@ -365,7 +366,7 @@ test "if both generations come to share that gap, the file is refused, with no p
   io.save("show", io.read("show")[..6 * page_size])
 
   contents = noise(3 * page_size, 4)
-  Disk.syncs_before_failure = syncs_before_pages
+  Disk.syncs_before_failure = syncs_before_pages + 1  // The tombstone has one too.
   expect not save(contents)
   Disk.syncs_before_failure = none
   expect save(contents) and save(concat([contents, "more"]))
