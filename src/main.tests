@@ -213,6 +213,14 @@ test "a sheet's lines act in order, in one generation, even if they alter nothin
   })
 }
 
+test "a comment ends at a lone carriage return" with scenarios {
+  with_show(() => {
+    expect run_command("show apply --replace -", input: "add 1 # sunrise\radd 2\radd 3\r")
+      == printed("applied 3 edits (generation 4)\n")
+    expect run_command("show list").stdout.lines().size == 3
+  })
+}
+
 test "a sheet that's malformed, refused, unreadable or empty writes nothing" with scenarios {
   with_show(() => {
     before = show_bytes()
