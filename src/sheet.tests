@@ -11,6 +11,53 @@ test "blanks, comments and line ends are ignored, but their lines count" {
   expect parse(each("", "\n", "\u{feff}", " \t\r\n# add 1")) fails Problem.no_edits
 }
 
+table LineEnd | text: Str {
+  lf          | "\n"
+  cr_lf       | "\r\n"
+  cr          | "\r"
+}
+
+type Content = blank | comment | deletion | deletion_and_comment | nonsense
+data Row { content: Content, remark: List<u8>, end: LineEnd }
+
+fn Row.bytes(self) -> List<u8> {
+  remark = @remark.filter(byte => byte != '\n' and byte != '\r')
+  match @content {
+    :blank => []
+    :comment => concat(["#", remark])
+    :deletion => concat(["delete 1"])
+    :deletion_and_comment => concat(["delete 1 #", remark])
+    :nonsense => concat(["nonsense"])
+  }
+}
+
+test "each line is found under its number, whichever ends the lines have" (
+  rows: List<Row>,
+  has_last_end: Bool,
+) {
+  var text = List<u8>(), expected = List<Line>(), malformed: Int? = none
+  for index, row in rows {
+    text.extend(row.bytes())
+
+    // A carriage return and then a line feed would be one line end, and not two.
+    end = if row.end is :lf and text.ends_with("\r") { LineEnd.cr_lf } else { row.end }
+    if has_last_end or index < rows.size - 1 { text.extend(end.text) }
+    if row.content is :deletion | :deletion_and_comment { expected.push(deletion(index + 1, 1)) }
+    if row.content is :nonsense and malformed is none { malformed = index + 1 }
+  }
+
+  answer = parse(text) catch e {
+    match malformed {
+      some(first) => expect e is :malformed(number, _) and number == first
+      none => expect e is :no_edits and expected.is_empty()
+    }
+
+    return
+  }
+
+  expect malformed is none and answer.lines == expected
+}
+
 test "only a comment may hold bytes that aren't UTF-8" {
   stray: [u8; 1] = [each(0x80, 0xc3, 0xe9, 0xf0, 0xff)]
   expect parse(concat(["# caf", stray, "\ndelete 1"])).lines == [deletion(2, 1)]
