@@ -26,6 +26,7 @@
 13. Following README.md's commands for copying never empties a show or a backup.
 14. If I'm told that an edit wasn't saved, and nothing else has touched the show, `list` prints the cues
     that it did before, even on a show that was damaged or cut short.
+15. A sheet gives the same answer whichever line ends it has.
 
 ## Other rules
 - Only `init` creates a file, and it never replaces one. A new file has generations 1 and 0, both empty.

@@ -51,7 +51,8 @@ name, or a cue as `list` prints it. That cue becomes exactly what the line says,
     add 2 --fade 1.5 3=80  # sunrise
     copy 1-2 11
 
-Spaces or tabs separate words. Blank lines are ignored, as is everything from `#` on. If a line is
+A line ends at a line feed, a carriage return and line feed, or a lone carriage return, in any mix.
+Spaces or tabs separate words. Blank lines are ignored, as is the rest of a line from `#` on. If a line is
 malformed or refused, it's named and nothing is written. Nor is anything if the sheet can't be read or
 has no edits. The sheet is read before the show is opened, so a slow one holds nobody up, and
 `cues show list | cues show apply --replace -` works. Loading 2,000 cues of 512 channels takes about 0.2 s.

@@ -18,11 +18,14 @@ data Malformed { reason: Text }
 
 const separators = ascii_set(" \t")
 
+// `lines` takes care of LF and CR LF, so any CR that's left is a line end by itself.
+fn lines_of(text: Str) -> List<Str> { text.lines().flat_map(line => line.split('\r').list()) }
+
 pub fn parse(text: [u8]) -> Sheet fails Problem {
   // A byte that isn't UTF-8 does no harm in a comment, and anywhere else it spoils its word.
   decoded = text.utf8_lossy()
   var lines = List<Line>()
-  for index, line in decoded.lines() {
+  for index, line in lines_of(decoded) {
     (content, _) = line.cut('#')
     words = content.split_in(separators).filter(word => not word.is_empty())
     if words.is_empty() { continue }

@@ -8,7 +8,8 @@ fn deletion(line: Int, cue: cues.Number) -> Line {
 test "blanks, comments and line ends are ignored, but their lines count" {
   expect parse("\u{feff}# Act one\r\n\r\n \tdelete\t 1 \r\n \t\ndelete 2# a # b\ndelete 3").lines
     == [deletion(3, 1), deletion(5, 2), deletion(6, 3)]
-  expect parse(each("", "\n", "\u{feff}", " \t\r\n# add 1")) fails Problem.no_edits
+  expect parse("\u{feff}\r\r\r\n\n\rdelete 1\r").lines == [deletion(6, 1)]
+  expect parse(each("", "\n", "\r", "\u{feff}", " \t\r\n# add 1")) fails Problem.no_edits
 }
 
 table LineEnd | text: Str {
@@ -86,7 +87,6 @@ test "a line that isn't an edit, as it would be typed, is malformed" {
     "move 1",
     "add\u{c}1",
     "add\u{a0}1",
-    "add 1\radd 2",
     "add 1\u{0}",
   )
   expect parse("add 9\n{line}\nnonsense") fails Problem.malformed(2, _)
@@ -119,6 +119,9 @@ test "any show's listing loads as just those cues" (first: cues.Cue, others: Lis
 
 test "no bytes hide a malformed line, or spoil a comment" (junk: List<u8>) {
   expect parse(concat([junk, "\nlist"])) fails Problem.malformed(_, _)
-  expect parse(concat(["#", junk.filter(byte => byte != '\n'), "\ndelete 1"])).lines
-    == [deletion(2, 1)]
+  expect parse(concat([
+    "#",
+    junk.filter(byte => byte != '\n' and byte != '\r'),
+    "\ndelete 1",
+  ])).lines == [deletion(2, 1)]
 }
