@@ -38,6 +38,8 @@ fn with_show(scene: fn()) {
 const first_cue = "cue 1  fade 3s  1=100\n"
 const both_cues = "cue 1  fade 3s  1=100\ncue 2  fade 0s  2=50\n"
 
+const empty_change = "a change needs a fade or a level"
+
 fn show_bytes() -> List<u8> { read_file_bytes("show") else panic("the show exists") }
 
 fn damage(page: u32) {
@@ -351,6 +353,29 @@ test "a refused command doesn't use up the undo" with scenarios {
       == stopped(1, "line 2: expected add, change, delete, move, copy or cue")
     expect run_command("show undo") == printed("restored generation 2 with 1 cue (generation 4)\n")
     expect run_command("show list") == printed(first_cue)
+  })
+}
+
+test "a half-typed change is refused, and doesn't use up the undo" with scenarios {
+  with_tool(() => {
+    write_file("act1", "add 1 # sunrise\radd 2 --fade 3 1=100\radd 3\r")
+    write_file("mixed", "add 4\r\n# note\r\radd 5\nchange 1-2  # later\n")
+    expect run_command("show init") == printed("created an empty cue stack\n")
+    expect run_command("show apply --replace act1") == printed("applied 3 edits (generation 2)\n")
+    expect run_command("show delete 3") == printed("deleted cue 3 (generation 3)\n")
+
+    before = show_bytes()
+    for command in ["show change 2", "show change 9", "show change 1-2 --", "missing change 2"] {
+      expect run_command(command) == stopped(2, empty_change)
+    }
+
+    expect run_command("show apply mixed") == stopped(1, "line 5: {empty_change}")
+    expect show_bytes() == before
+
+    expect run_command("show undo") == printed("restored generation 2 with 3 cues (generation 4)\n")
+    expect run_command("show change 2 1=100") == printed("changed cue 2 (generation 5)\n")
+    expect run_command("show list")
+      == printed("cue 1  fade 0s  blackout\ncue 2  fade 3s  1=100\ncue 3  fade 0s  blackout\n")
   })
 }
 
