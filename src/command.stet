@@ -31,6 +31,9 @@ pub Command<Name: cli.Cli> is cli.Cli
 pub Timing is cli.Cli { fade as "--fade SECONDS" }
 
 pub fn Command.as_edit(self) -> Edit? {
+  // Every change that's typed, here or in a sheet, names something to change.
+  claim if result is some(:change(_, fade, given)) { fade is not none or not given.is_empty() }
+
   match self {
     :add(number, given, timing) => Edit.add(number, timing.fade else 0, levels.by_channel(given))
     :change(named, given, timing) => Edit.change(named, timing.fade, levels.by_channel(given))

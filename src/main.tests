@@ -366,7 +366,7 @@ test "a half-typed change is refused, and doesn't use up the undo" with scenario
 
     before = show_bytes()
     for command in ["show change 2", "show change 9", "show change 1-2 --", "missing change 2"] {
-      expect run_command(command) == stopped(2, empty_change)
+      expect run_command(command) == stopped(2, "{empty_change} (see --help)")
     }
 
     expect run_command("show apply mixed") == stopped(1, "line 5: {empty_change}")
@@ -884,7 +884,9 @@ test "the commands agree with a plain model" (steps: List<Step>) with scenarios 
     for step in steps.first_items(12) {
       number = numbers[step.cue]
       answer = run_command(step.arguments())
-      if step.verb is :add and model[step.cue] is not none {
+      if step.verb is :change and step.fade is none and step.levels.all(level => level is none) {
+        expect answer == stopped(2, "{empty_change} (see --help)")
+      } else if step.verb is :add and model[step.cue] is not none {
         expect answer == stopped(1, "there's already a cue {number}")
       } else if step.verb is not :add and model[step.cue] is none {
         expect answer == stopped(1, "there's no cue {number}")

@@ -40,6 +40,10 @@ fn Step.look_after(self, take look: Look) -> Look {
 }
 
 fn Step.model_after(self, before: Model) -> Model {
+  if @verb is :change and @fade is none and @levels.all(level => level is none) {
+    fail Refused { message: "a change needs a fade or a level" }
+  }
+
   var after = copy before
   if @verb is :add and before.has(@from) {
     fail Refused { message: "there's already a cue {shown(@from)}" }
