@@ -32,7 +32,8 @@
 - Only `init` creates a file, and it never replaces one. A new file has generations 1 and 0, both empty.
 - `add` refuses a number that's taken, and `change` and `delete` refuse one that isn't there. Naming
   a channel twice in one command is refused too. A refused edit writes nothing.
-- A `change`, a `move` or a sheet that alters nothing still commits a generation.
+- A `change` that names no fade and no level is a wrong command line, or a sheet's malformed line, whether
+  or not the cue exists. Any other `change`, a `move` or a sheet that alters nothing still commits a generation.
 - `5-5` is a range, so it's confirmed with a count, and refused with "there's no cue from 5 to 5".
   Whatever reads as one number is one, such as `1e-2`.
 - A count from 1,000 up has commas, as `verify`'s does: "applied 2,000 edits". A line's number has none.

@@ -26,7 +26,8 @@ Build it with `stet build`, which writes tmp/main, and put that on your path as 
     other:   generation 5 (header A) passes
 
 A cue's number and its fade, in seconds, are 0 or more, with up to three decimal places. A level is
-`CHANNEL=PERCENT`, and a channel that isn't listed is dark. `change` alters only what you name.
+`CHANNEL=PERCENT`, and a channel that isn't listed is dark. `change` alters only what you name,
+and needs a fade or a level.
 
 ## Many cues at once
 CUES is a cue's number, or a range `A-B`: every cue from A to B, both included. A and B needn't be
@@ -166,6 +167,7 @@ below are only tested:
 - Cues stay in order, one to a number. An edit does just what it names, to each cue of a range, and
   leaves every other cue as it was. It's refused exactly when it finds no cue to act on, or needs a
   number that's taken or too large. A stack decodes to what was encoded.
+- A `change` that names no fade and no level never becomes an edit.
 - A move or a copy loses and overwrites no cue, and alters no fade or level.
 - A sheet is used only once it has been read to its end, which is before the show is opened. Its edits
   act in order, each on what the last left, and the first that's refused refuses them all.

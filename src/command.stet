@@ -9,7 +9,7 @@ pub type Command<Name> =
   | init                                              // create a file with no cues
   | add(number: Number, levels: Assignments, Timing)  // add a cue, with levels such as 12=75
   // change the fade or some levels of a cue, or of a range such as 10-19
-  | change(cues: Selection, levels: Assignments, Timing)
+  | change(Change)
   | delete(cues: Selection)            // delete a cue or a range
   | move(cues: Selection, to: Number)  // renumber a cue or a range, so that it starts at TO
   | copy(cues: Selection, to: Number)  // copy a cue or a range, so that the copy starts at TO
@@ -22,10 +22,18 @@ pub data Timing {
   fade: Seconds?,  // the fade time, which is 0 for a new cue unless it's given
 }
 
+// One that named nothing would only use up the undo.
+pub data Change {
+  cues: Selection,
+  levels: Assignments,
+  fade: Seconds?,  // the fade time, which is 0 for a new cue unless it's given
+} where fade is not none or not levels.is_empty(), "a change needs a fade or a level"
+
 pub data Loading {
   replace: Bool,  // start from an empty stack
 }
 
+pub Change is cli.Cli { cues as "CUES", levels as "LEVELS", fade as "--fade SECONDS" }
 pub Loading is cli.Cli
 pub Command<Name: cli.Cli> is cli.Cli
 pub Timing is cli.Cli { fade as "--fade SECONDS" }
@@ -36,7 +44,7 @@ pub fn Command.as_edit(self) -> Edit? {
 
   match self {
     :add(number, given, timing) => Edit.add(number, timing.fade else 0, levels.by_channel(given))
-    :change(named, given, timing) => Edit.change(named, timing.fade, levels.by_channel(given))
+    :change(typed) => Edit.change(typed.cues, typed.fade, levels.by_channel(typed.levels))
     :delete(named) => Edit.delete(named)
     :move(named, to) => Edit.renumber(named, to, :dropped)
     :copy(named, to) => Edit.renumber(named, to, :kept)

@@ -120,7 +120,7 @@ test "a range is changed or deleted in one generation" with scenarios {
 }
 
 test "an empty or a backward range writes nothing" with scenarios {
-  verb = each("change", "delete")
+  verb = each("change --fade 1", "delete")
   with_show(() => {
     before = show_bytes()
     expect run_command("show {verb} 10-19.0") == stopped(1, "there's no cue from 10 to 19")
@@ -226,7 +226,7 @@ test "a comment ends at a lone carriage return" with scenarios {
 test "a sheet that's malformed, refused, unreadable or empty writes nothing" with scenarios {
   with_show(() => {
     before = show_bytes()
-    refused = "delete 1\n\nchange 9\nadd 2\n"
+    refused = "delete 1\n\nchange 9 1=1\nadd 2\n"
     expect run_command("show apply -", input: refused) == stopped(1, "line 3: there's no cue 9")
 
     // These are found before the show is opened, so they come first even if there's none.
@@ -806,7 +806,7 @@ fn expect_to_wait(command: Str, name: Str, time: Duration) -> scenarios.HostProc
 test "any command says once that it has waited 10 seconds, however often the show is replaced"
     with scenarios {
   set_time_limit(120s)
-  command = each("list", "verify", "add 3", "change 1", "delete 1")
+  command = each("list", "verify", "add 3", "change 1 1=5", "delete 1")
   name = each("show", "././show")
   times = each<List<Duration>>([9s], [4s, 4s], [35s], [6s, 6s], [12s, 12s])
   total = Duration.from_ms(times.sum(time => time.ms()))

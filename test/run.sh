@@ -46,7 +46,7 @@ mkdir shows
 expect_exit 0 "$PROGRAM" shows/tour init
 ln -s shows/tour link
 expect_exit 0 "$PROGRAM" link add 1
-if [ -d /proc/self/fd ]; then expect_exit 0 "$PROGRAM" /proc/self/fd/0 change 1 < link; fi
+if [ -d /proc/self/fd ]; then expect_exit 0 "$PROGRAM" /proc/self/fd/0 change 1 1=5 < link; fi
 expect_exit 0 "$PROGRAM" shows/tour list
 expect_text out 'cue 1 '
 
