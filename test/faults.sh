@@ -77,3 +77,30 @@ for call in /^pwrite /sync ftruncate; do
   # A network disk may report the error again as the file is closed.
   fail_each $call 'show add 3' -P "$PWD/show" -e inject=close:error=EIO
 done
+
+# Stops an edit at its nth sync, runs the other arguments, and lets the edit go on.
+interrupted() {
+  nth=$1
+  shift
+  cp before show
+  cp before backup
+  : > trace
+  timeout 60 strace -f -o trace -e "inject=/sync:signal=STOP:when=$nth" "$PROGRAM" show add 3 &
+  while ! grep -q -e 'stopped by' -e 'exited with' trace; do sleep 0.01; done
+  "$@"
+  kill -CONT "$(awk '{ print $1; exit }' trace)"
+  wait $!
+}
+
+# The fourth sync is the header's.
+for action in 'mv backup show' 'rm show'; do
+  for sync in 1 2 3 4; do
+    outcome="wasn't saved"
+    if [ $sync = 4 ]; then outcome='may or may not have been saved'; fi
+    expect interrupted $sync $action <<END
+cues: the edit $outcome: show: it was removed or replaced during the edit
+exit 1
+END
+    if [ "$action" = 'rm show' ]; then test ! -e show; else cmp before show; fi
+  done
+done
