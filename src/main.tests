@@ -740,6 +740,51 @@ test "a reader never sees an edit that then fails" with scenarios {
   })
 }
 
+// Until the edit has the show open, or once it's saved, they act as if one came after the other.
+test "whenever the show is removed or replaced, an edit says just what happened" with scenarios {
+  set_time_limit(120s)
+  is_replaced = each(false, true)
+  with_show(() => {
+    backup = show_bytes()
+    var answers = List<CommandResult>()
+    for operation in 1..=60 {
+      write_file("show", backup)
+      (answer, met) = sim.pause_at_file_operation(
+        operation,
+        500ms,
+        () => run_command("show add 3"),
+        _ => scenarios.main_host().run_function(() => {
+          {
+            if is_replaced { io.save("show", backup) } else { io.remove("show") }
+          } catch e {
+            panic("{e}")
+          }
+
+          true
+        }),
+      )
+
+      if met is none { break }
+      expect operation < 60  // So no operation was left out.
+      if answer.exit_code != 0 {
+        expect read_file_bytes("show") == if is_replaced { some(backup) } else { none }
+      }
+
+      answers.push(answer)
+    }
+
+    answers.dedup()
+    added = printed("added cue 3 (generation 4)\n")
+    reason = "show: it was removed or replaced during the edit"
+    expect answers == [
+      if is_replaced { added } else { stopped(1, "show: no such file or folder") },
+      stopped(1, "the edit wasn't saved: {reason}"),
+      stopped(1, "the edit may or may not have been saved: {reason}"),
+      added,
+    ]
+  })
+}
+
 // Holds the show's lock for each of these times in turn, and puts a locked copy in its place
 // between them.
 fn hold_show(times: [Duration]) {
