@@ -67,6 +67,9 @@
   "still waiting for another program to finish with" the name as given, and goes on waiting.
 - If the file is replaced during that wait, the command uses the one that now has the name. After
   100 replacements in a row it gives up.
+- If the show is removed or replaced during an edit, the edit exits with 1, and gives the reason "it was
+  removed or replaced during the edit". It "may or may not have been saved" if its header had been written.
+  If the old file still has a name, as after a rename, the edit is saved there and confirmed.
 - After a failed write or sync of the show, every line that's printed begins with `cues:`. README.md's
   Limits has one exception, for `init`. Lost standard output isn't a failed write.
 - Edits may go on after a failed sync, at the risks in README.md's Limits.

@@ -240,6 +240,8 @@ from the choice of generation, the proofs don't rule out a panic or running out 
   spoiled files, during an edit, with no room to write and past a bad sector. It cuts no power.
 - That a failed write or sync of the show brings only the program's own line. test/faults.sh fails
   each in turn, and is skipped where strace can't run.
+- What an edit says if the show is removed or replaced: at each file operation on a simulated disk, and
+  at each sync of the built program.
 - That the lock makes commands take turns, so that a reader never sees an edit that's then taken back,
   and no edit is lost when the show is moved under its lock. Also the notice after a 10-second wait.
 - Reading the command line and sheets, and the wording of what's printed, against plain models and
@@ -272,6 +274,10 @@ takes it back.
 
 If `init` meets a disk error and its new file then fails to close too, the runtime adds a line of its
 own about `Disk.close`. It can be ignored.
+
+An edit writes through one handle to the show, and syncs through another that only reads, which keeps out
+the runtime's line about `Disk.unlink`. So a sync has to save the whole file, whichever handle wrote to
+it. A local disk's does. Network and FUSE disks haven't been tried.
 
 A pipe whose writer was killed looks like one that ended, so `apply` takes what arrived for the whole
 sheet. With `--replace`, that drops the cues that hadn't arrived. To rule it out, go through a file, as

@@ -137,8 +137,47 @@ fn image_of(file: io.File) -> Image {
   image
 }
 
+// A second handle to the show, which can't write, and through which it's synced. A sync saves the
+// file, whichever handle wrote to it. But if the file has been removed, a sync through one that can
+// write makes the runtime print a notice for programmers.
+type Syncer { path: Path, file: io.File }
+
+// Returns none if the name now leads to another file.
+fn Syncer.open(path: Path, locked: io.File) -> Syncer? {
+  claim if succeeds and result is some(syncer) {
+    any io.open(_) returned file { identical(file, syncer.file) }
+  }
+
+  claim if succeeds and result is some(syncer) {
+    any io.File.stat(first) returned opened {
+      any io.File.stat(second) returned held {
+        identical(first, syncer.file) and identical(second, locked) and opened.is_same_file(held)
+      }
+    }
+  }
+
+  file = io.open(path)
+  is_same = file.stat().is_same_file(locked.stat()) catch e {
+    close(file)
+    fail e
+  }
+
+  if is_same { return Syncer { path, file } }
+  close(file)
+  none
+}
+
+// It fails with `missing` if the file has no name left, since what's saved in it would be lost.
+// Some disks don't count links, so the name is checked too.
+fn Syncer.sync(self) {
+  @file.sync()
+  if file_details.metadata_of(@file).links == 0 and not has_name(@file, @path) {
+    fail @file.error(:missing)
+  }
+}
+
 // The right to make one commit. It holds the file's lock, so its snapshot stays current.
-pub type Editor { path: Path, file: io.File, pub readonly snapshot: Snapshot }
+pub type Editor { path: Path, file: io.File, syncer: Syncer, pub readonly snapshot: Snapshot }
   claim @snapshot.image.unreadable.is_empty()
 
 // An edit doesn't take these for damage. The error may pass, and an edit after a needless fallback
@@ -150,11 +189,12 @@ pub type CommitFailure =
   | unconfirmed(io.Error)  // the new header may or may not have been saved
 
 pub fn open_to_edit(path: Path) -> Editor {
-  claim never uses files except [files.read, io.File.lock, io.open_to_write]
+  claim never uses files except [files.read, io.File.lock, io.open_to_write, close]
   claim before io.File.lock(_, _, is_shared) { not is_shared }
   claim before io.File.read_exact(file, _, _) { io.File.lock(file, _, _) returned _ }
   claim before io.File.read_exact(file, _, _) { was_named_when_locked(path, file) }
   claim if succeeds { image_of(result.file) returned result.snapshot.image }
+  claim if succeeds { Syncer.open(path, result.file) returned some(result.syncer) }
   claim if succeeds { io.File.read_exact never failed }
   claim every image_of(_) returned image {
     image.unreadable.is_empty() or fails Unreadable { pages: image.unreadable }
@@ -165,9 +205,10 @@ pub fn open_to_edit(path: Path) -> Editor {
     file = io.open_to_write(path, create: false)
     waiter.wait_for(wait => file.lock(wait))
     if not has_name(file, path) { continue }
+    syncer = Syncer.open(path, file) else continue
     image = image_of(file)
     if not image.unreadable.is_empty() { fail Unreadable { pages: image.unreadable } }
-    return Editor { path, file, snapshot: Snapshot.of(image) }
+    return Editor { path, file, syncer, snapshot: Snapshot.of(image) }
   }
 
   fail io.error(path, :changed)
@@ -191,10 +232,9 @@ pub fn Editor.commit(take self, contents: [u8]) -> u64 {
     io.File.resize,
     io.File.sync,
     io.sync_parent,
-    io.open_to_write,
     close,
   ]
-  claim before write_durably(_, writes) {
+  claim before write_durably(_, _, writes) {
     every write in writes { may_overwrite(recovered, write.page) }
   }
 
@@ -218,31 +258,28 @@ pub fn Editor.commit(take self, contents: [u8]) -> u64 {
   }
 
   // What earlier runs left is on the disk first, and all that's written is the plan or a header.
-  claim before write_durably(_, writes) {
-    io.File.sync(old @file) returned _
+  claim before write_durably(_, _, writes) {
+    io.File.sync((old @syncer).file) returned _
       and io.sync_parent(old @path) returned _
       and any plan.next_generation(_, _, _) returned next {
         writes == next.writes or (writes is [only] and only.page == next.slot.page)
       }
   }
 
-  // It writes through the locked handle, or through another to the same file.
-  claim before write_durably(file, _) {
-    identical(file, old @file) or any io.File.stat(first) returned opened {
-      any io.File.stat(second) returned locked {
-        identical(first, file) and identical(second, old @file) and opened.is_same_file(locked)
-      }
-    }
+  // It writes through the locked handle, and syncs that same file through one that can't write.
+  claim before write_durably(file, syncer, _) {
+    identical(file, old @file)
+      and (identical(syncer, old @syncer) or Syncer.open(_, file) returned some(syncer))
   }
 
   // If there's a tombstone, it's on the disk before any page is written.
-  claim before write_tombstone(_, slot, tombstone) {
+  claim before write_tombstone(_, _, slot, tombstone) {
     not write_durably called and any plan.next_generation(_, _, _) returned next {
       slot == next.slot and next.tombstone == tombstone
     }
   }
 
-  claim before write_durably(_, writes) {
+  claim before write_durably(_, _, writes) {
     any plan.next_generation(_, _, _) returned next {
       write_tombstone returned _ or match next.tombstone {
         some(tombstone) => writes == [Write { page: next.slot.page, bytes: tombstone.encode() }]
@@ -252,20 +289,20 @@ pub fn Editor.commit(take self, contents: [u8]) -> u64 {
   }
 
   // The pages are on the disk before the header is written, and the header is before this returns.
-  claim before write_header(_, _, _) {
-    any plan.next_generation(_, _, _) returned next { write_durably(_, next.writes) returned _ }
+  claim before write_header(_, _, _, _) {
+    any plan.next_generation(_, _, _) returned next { write_durably(_, _, next.writes) returned _ }
   }
 
   claim if succeeds {
     any plan.next_generation(_, _, _) returned next {
       write_durably.calls.size == (if next.tombstone is none { 2 } else { 3 })
-        and write_header(_, next.slot, next.header.encode()) returned _
+        and write_header(_, _, next.slot, next.header.encode()) returned _
         and result == next.header.generation
     }
   }
 
   // The header is the new one, or else the one that it replaced, which is being put back.
-  claim before write_header(_, slot, bytes) {
+  claim before write_header(_, _, slot, bytes) {
     any plan.next_generation(_, _, _) returned next {
       slot == next.slot
         and if write_header called {
@@ -286,14 +323,16 @@ pub fn Editor.commit(take self, contents: [u8]) -> u64 {
 
   // However it ends, the file is closed, and its lock is held until nothing is left to change.
   claim close(old @file) called
-  claim before write_durably(_, _) { not close called }
+  claim before write_durably(_, _, _) { not close called }
   claim before io.File.resize(_, _) { not close called }
 
   generation = @write_generation(contents) catch e {
+    close(take @syncer.file)
     close(take @file)
     fail e
   }
 
+  close(take @syncer.file)
   close(take @file)
   generation
 }
@@ -309,14 +348,14 @@ fn Editor.write_generation(self, contents: [u8]) -> u64 {
   next = plan.next_generation(@snapshot.image, @snapshot.recovered, contents)
   {
     @prepare(next.used_pages)
-    if next.tombstone is some(tombstone) { write_tombstone(@file, next.slot, tombstone) }
-    write_durably(@file, next.writes)
+    if next.tombstone is some(tombstone) { write_tombstone(@file, @syncer, next.slot, tombstone) }
+    write_durably(@file, @syncer, next.writes)
   } catch e {
     fail CommitFailure.not_saved(e)
   }
 
   // This is the commit. Until the header is whole, nothing leads to the pages above.
-  write_header(@file, next.slot, next.header.encode()) catch e {
+  write_header(@file, @syncer, next.slot, next.header.encode()) catch e {
     @restore_header(next.slot, next.tombstone) catch _ { fail CommitFailure.unconfirmed(e) }
     fail CommitFailure.not_saved(e)
   }
@@ -327,7 +366,7 @@ fn Editor.write_generation(self, contents: [u8]) -> u64 {
 fn Editor.prepare(self, used_pages: Int) {
   // A run that was killed may have left its header, or the file's name, in memory only. The disk
   // would then still have the header before it, which reaches pages that look free.
-  @file.sync()
+  @syncer.sync()
   sync_name(@path)
 
   // This gives back unused space. It also drops any blocks that a failed sync added, which some
@@ -346,39 +385,36 @@ fn sync_name(path: Path) {
 // A header whose sync failed still reads back, though the disk may never get it. The next run would
 // take it for current, and overwrite the only good one.
 fn Editor.restore_header(self, slot: Slot, tombstone: Header?) {
-  // After a failed sync, the first handle refuses every write. It still holds the lock.
-  file = io.open_to_write(@path, create: false)
+  // A handle whose sync has failed refuses any other.
+  syncer = Syncer.open(@path, @file) else fail @file.error(:changed)
   found = pages.page_at(@snapshot.image, slot.page) else panic("the headers come before the table")
   bytes = tombstone?.encode() else copy found
-  {
-    if not file.stat().is_same_file(@file.stat()) { fail file.error(:changed) }
-    write_header(file, slot, bytes)
-  } catch e {
-    close(file)
+  write_header(@file, syncer, slot, bytes) catch e {
+    close(take syncer.file)
     fail e
   }
 
-  close(file)
+  close(take syncer.file)
 }
 
 // If this fails, nothing needs putting back. The file hasn't grown, so whatever is left in the slot
 // still can't pass, and the next edit writes the tombstone again.
-fn write_tombstone(file: io.File, slot: Slot, tombstone: Header) {
-  write_durably(file, [Write { page: slot.page, bytes: tombstone.encode() }])
+fn write_tombstone(file: io.File, syncer: Syncer, slot: Slot, tombstone: Header) {
+  write_durably(file, syncer, [Write { page: slot.page, bytes: tombstone.encode() }])
 }
 
-fn write_header(file: io.File, slot: Slot, bytes: [u8]) {
+fn write_header(file: io.File, syncer: Syncer, slot: Slot, bytes: [u8]) {
   claim if succeeds {
-    write_durably(_, [Write { page: slot.page, bytes }]) returned _
+    write_durably(_, _, [Write { page: slot.page, bytes }]) returned _
   }
 
-  write_durably(file, [Write { page: slot.page, bytes }])
+  write_durably(file, syncer, [Write { page: slot.page, bytes }])
 }
 
-fn write_durably(file: io.File, writes: [Write]) {
-  claim never uses files except [io.File.write_at, io.File.sync]
+fn write_durably(file: io.File, syncer: Syncer, writes: [Write]) {
+  claim never uses files except [files.read, io.File.write_at, io.File.sync]
   claim before io.File.write_at(written, _, _) { identical(written, file) }
-  claim before io.File.sync(synced) { identical(synced, file) }
+  claim before io.File.sync(synced) { identical(synced, syncer.file) }
   claim before io.File.write_at(_, at, bytes) {
     not io.File.sync called
       and io.File.write_at.calls.size < writes.size
@@ -393,5 +429,5 @@ fn write_durably(file: io.File, writes: [Write]) {
   }
 
   for write in writes { file.write_at(Int(write.page) * page_size, write.bytes) }
-  file.sync()
+  syncer.sync()
 }

@@ -62,7 +62,7 @@ fn save_and_be_killed(contents: [u8]) {
   killed = read("show")
   next = plan.next_generation(killed.image, killed.recovered, contents)
   file = io.open_to_write("show")
-  write_durably(file, next.writes)
+  write_durably(file, Syncer { path: "show", file: io.open("show") }, next.writes)
   file.write_at(Int(next.slot.page) * page_size, next.header.encode())
 }
 
@@ -119,6 +119,15 @@ test "the old header isn't put back into another file that has taken the name" {
   Disk.syncs_before_failure = syncs_before_header
   expect editor.commit("two") fails CommitFailure.unconfirmed(_)
   expect io.read("show") == noise(3 * page_size, 1)
+}
+
+test "an edit goes with a show that's renamed meanwhile" {
+  create("show", "one")
+  editor = open_to_edit("show")
+  io.rename("show", "moved")
+  expect editor.commit("two") == 2
+  Disk.restart(each(0..4))
+  expect read("moved").contents() == "two".bytes
 }
 
 test "an edit that's waiting as a backup is restored goes into the restored file" {

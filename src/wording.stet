@@ -1,4 +1,5 @@
 // What the operator reads.
+import io
 import ./cues { Cue, Edit, Stack }
 import ./header { Slot }
 import ./recovery { Generation, NothingVerifies, Recovered }
@@ -76,10 +77,16 @@ pub fn undo_refusal(reason: undo.Refusal) -> Text {
   }
 }
 
+// The show was there when the edit began, and its name may lead to another by now.
+fn commit_error(error: io.Error) -> Text {
+  if error.reason is not :missing { return error.unquoted() }
+  "{error.path}: it was removed or replaced during the edit"
+}
+
 pub fn commit_failure(failure: CommitFailure) -> Text {
   match failure {
-    :not_saved(error) => "the edit wasn't saved: {error.unquoted()}"
-    :unconfirmed(error) => "the edit may or may not have been saved: {error.unquoted()}"
+    :not_saved(error) => "the edit wasn't saved: {commit_error(error)}"
+    :unconfirmed(error) => "the edit may or may not have been saved: {commit_error(error)}"
   }
 }
 
