@@ -1,10 +1,9 @@
 # Notes
 
 ## Open questions
-- **Is README.md's limit enough for an undo after a disk error?** If a header never reached the disk,
-  then after one more edit and a restart, `verify`'s second line shows an older generation than that
-  edit found. If it passes, `undo` brings it back, against rule 11. The file looks just as it can after
-  fallbacks, so telling the two apart would need a new field in the header.
+- **Should rule 14 name an exception, as rule 11 does?** A failed sync can drop what an earlier program
+  left unsynced, such as a fresh copy or a killed edit's header. `list` then prints the same cues only until
+  the system restarts or needs the memory. No command can tell, and README.md's Limits has these cases.
 
 ## Rules that must always hold
 1. Whatever is refused or killed, my edit is either all there or not there at all. A range or a
@@ -22,6 +21,7 @@
 9. Applying a show's listed cues with `--replace` gives exactly those cues.
 10. A move or a copy never loses or overwrites a cue, or alters a fade or a level.
 11. After a confirmed undo, `list` prints exactly the cues that it did before the edit that was undone.
+    The one exception is after a disk error that kept a header from reaching the disk (README.md, Limits).
 12. Two confirmed undos in a row leave my cues as they were.
 13. Following README.md's commands for copying never empties a show or a backup.
 14. If I'm told that an edit wasn't saved, and nothing else has touched the show, `list` prints the cues

@@ -265,7 +265,7 @@ are then lost. Each ends in a warning or a refusal, and each can cost the whole 
 - **The file was once cut short,** which leaves a gap when it grows again, and a sync fails as the gap
   is first filled. This needs no power cut.
 - **The file has just been copied into place,** and the first edit's first sync fails. This needs no
-  power cut either.
+  power cut either. The commands in "Copying a show" sync their copies, which rules it out.
 
 A header that never reaches the disk can also mislead `undo`. After one more edit and a restart, the
 other generation is the one that this header should have replaced. If that still passes, `undo` brings
