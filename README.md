@@ -167,7 +167,7 @@ below are only tested:
 - Cues stay in order, one to a number. An edit does just what it names, to each cue of a range, and
   leaves every other cue as it was. It's refused exactly when it finds no cue to act on, or needs a
   number that's taken or too large. A stack decodes to what was encoded.
-- A `change` that names no fade and no level never becomes an edit.
+- Each `change` that's taken for an edit has a fade or a level. How the others are refused is only tested.
 - A move or a copy loses and overwrites no cue, and alters no fade or level.
 - A sheet is used only once it has been read to its end, which is before the show is opened. Its edits
   act in order, each on what the last left, and the first that's refused refuses them all.
