@@ -271,6 +271,24 @@ test "an act is loaded, renumbered and replaced" with scenarios {
   })
 }
 
+test "a sheet's cues are listed in order after a copy, a change and some refusals" with scenarios {
+  with_tool(() => {
+    write_file("act1", "\u{feff}cue 2.50 fade 0s blackout\ncue 1 fade 2s 10=100 9=50 3=0\n")
+    expect run_command("show init") == printed("created an empty cue stack\n")
+    expect run_command("show apply act1") == printed("applied 2 edits (generation 2)\n")
+    expect run_command("show copy 0.5-3 10") == printed("copied 2 cues (generation 3)\n")
+    expect run_command("show change 12-12 --fade 0.25 7=70")
+      == printed("changed 1 cue (generation 4)\n")
+    expect run_command("show init") == stopped(1, "show: it already exists")
+    expect run_command("show move 1-2.5 {largest_number}")
+      == stopped(1, "cue 2.5 would get a number that's too large to hold")
+    expect run_command("show delete 3-10.499") == stopped(1, "there's no cue from 3 to 10.499")
+    expect run_command("show list") == printed(
+      "cue 1  fade 2s  9=50 10=100\ncue 2.5  fade 0s  blackout\ncue 10.5  fade 2s  9=50 10=100\ncue 12  fade 0.25s  7=70\n"
+    )
+  })
+}
+
 test "replacing needs edits and a show that opens, and warns of a fallback" with scenarios {
   with_bad_sectors([2], () => {
     write_file("act1", both_cues)
