@@ -2,8 +2,10 @@
 import file_details
 import io
 import ./header { Header, Slot }
+import ./locking { has_name, was_named_when_locked }
 import ./pages { Image, header_pages, page_size }
 import ./plan
+import ./reading { image_of }
 import ./recovery { Recovered }
 import ./shadow { Write }
 import ./waiting { Waiter }
@@ -50,25 +52,6 @@ pub fn create(path: Path, contents: [u8]) {
   waiter.wait_for(wait => io.save_new(path, image.bytes, wait))
 }
 
-// A lock belongs to a file and not to its name, so a file that's replaced during the wait for it is
-// opened again. The limit keeps a disk that can't tell its files apart from hanging a command.
-const max_opens = 100
-
-fn has_name(file: io.File, path: Path) -> Bool {
-  io.stat(path) is some(named) and named.is_same_file(file.stat())
-}
-
-// The name was seen to lead to this file once the wait for the lock was over.
-spec fn was_named_when_locked(path: Path, file: io.File) -> Bool {
-  after io.File.lock(_, _, _) returned _ {
-    any io.stat(path_seen) returned some(named) {
-      any io.File.stat(file_seen) returned opened {
-        identical(path_seen, path) and identical(file_seen, file) and named.is_same_file(opened)
-      }
-    }
-  }
-}
-
 // It waits for an edit that's under way, whose header may yet be taken back.
 pub fn read_image(path: Path) -> Image {
   claim never uses files except [files.read, io.File.lock]
@@ -76,65 +59,7 @@ pub fn read_image(path: Path) -> Image {
   claim before io.File.read_exact(file, _, _) { was_named_when_locked(path, file) }
   claim if succeeds { image_of.calls.size == 1 and image_of returned result }
 
-  var waiter = Waiter.new()
-  for _ in 0..max_opens {
-    file = io.open(path)
-    waiter.wait_for(wait => file.lock(wait, shared: true))
-    if has_name(file, path) { return image_of(file) }
-  }
-
-  fail io.error(path, :changed)
-}
-
-// Each page is read by itself, and only once. A longer read wouldn't say which page had failed, and
-// a second try could hide an error that passes.
-fn image_of(file: io.File) -> Image {
-  claim never uses files except [io.File.stat, io.File.size, io.File.read_exact]
-
-  // The pages that are listed are just those whose reads failed.
-  claim if succeeds {
-    (every io.File.read_exact(_, at, _) failed _ { result.unreadable.has(at / page_size) })
-      and every page in result.unreadable {
-        any io.File.read_exact(_, at, _) failed _ { at == page * page_size }
-      }
-  }
-
-  claim if succeeds { result.unreadable.is_sorted() }
-
-  // All the rest is what the file holds.
-  claim every contents: List<u8> {
-    if succeeds and io.holds(file.name, contents) {
-      result.agrees_with(contents) and result.bytes.size == contents.size
-    }
-  }
-
-  kind = file.stat().kind
-  if kind is not :file {
-    fail file.error(if kind is :folder { :is_folder } else { :not_file })
-  }
-
-  size = file.size()
-  var image = Image { bytes: [] }
-  image.bytes.reserve(size)
-  for page in 0..size.ceil_div(page_size) {
-    invariant image.bytes.size == min(page * page_size, size)
-    invariant every contents: List<u8> {
-      if io.holds(file.name, contents) { image.agrees_with(contents) }
-    }
-
-    at = page * page_size
-    length = min(page_size, size - at)
-    found = file.read_exact(at, length) catch _ {
-      image.unreadable.push(page)
-      image.bytes.grow_by(length, 0)
-      continue
-    }
-
-    bytes = found else break  // A program that didn't take the lock has cut the file short.
-    image.bytes.extend(bytes)
-  }
-
-  image
+  image_of(locking.open_locked(path, is_shared: true, () => io.open(path), file => some(file)))
 }
 
 // A second handle to the show, which can't write, and through which it's synced. A sync saves the
@@ -200,18 +125,19 @@ pub fn open_to_edit(path: Path) -> Editor {
     image.unreadable.is_empty() or fails Unreadable { pages: image.unreadable }
   }
 
-  var waiter = Waiter.new()
-  for _ in 0..max_opens {
-    file = io.open_to_write(path, create: false)
-    waiter.wait_for(wait => file.lock(wait))
-    if not has_name(file, path) { continue }
-    syncer = Syncer.open(path, file) else continue
-    image = image_of(file)
-    if not image.unreadable.is_empty() { fail Unreadable { pages: image.unreadable } }
-    return Editor { path, file, syncer, snapshot: Snapshot.of(image) }
-  }
+  (file, syncer) = locking.open_locked(
+    path,
+    is_shared: false,
+    () => io.open_to_write(path, create: false),
+    locked => {
+      second = try Syncer.open(path, locked)
+      some((locked, second))
+    },
+  )
 
-  fail io.error(path, :changed)
+  image = image_of(file)
+  if not image.unreadable.is_empty() { fail Unreadable { pages: image.unreadable } }
+  Editor { path, file, syncer, snapshot: Snapshot.of(image) }
 }
 
 // The header that isn't current, or a page that neither header reaches.

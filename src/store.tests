@@ -214,7 +214,7 @@ test "a command gives up if the name never leads to the file that it opens" {
   create("show", "one")
   create("other", "two")
   other = io.open("other").stat()
-  for _ in 0..2 * max_opens { Disk.stat_file.answer_next(:ok(other)) }
+  for _ in 0..2 * locking.max_opens { Disk.stat_file.answer_next(:ok(other)) }
   expect read("show") fails io.Error { reason: :changed, .. }
   expect open_to_edit("show") fails io.Error { reason: :changed, .. }
 }
