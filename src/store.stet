@@ -1,14 +1,14 @@
 // The storage engine's file. It holds one string of bytes, whose meaning is the caller's business.
-import file_details
 import io
 import ./header { Header, Slot }
-import ./locking { has_name, was_named_when_locked }
+import ./locking { was_named_when_locked }
 import ./pages { Image, header_pages, page_size }
 import ./plan
 import ./reading { image_of }
 import ./recovery { Recovered }
 import ./shadow { Write }
 import ./waiting { Waiter }
+import ./writer { Writer }
 
 // The file as it was at one moment. Opening verifies every page, so all of them are in memory.
 pub type Snapshot { pub readonly image: Image, pub readonly recovered: Recovered }
@@ -62,47 +62,8 @@ pub fn read_image(path: Path) -> Image {
   image_of(locking.open_locked(path, is_shared: true, () => io.open(path), file => some(file)))
 }
 
-// A second handle to the show, which can't write, and through which it's synced. A sync saves the
-// file, whichever handle wrote to it. But if the file has been removed, a sync through one that can
-// write makes the runtime print a notice for programmers.
-type Syncer { path: Path, file: io.File }
-
-// Returns none if the name now leads to another file.
-fn Syncer.open(path: Path, locked: io.File) -> Syncer? {
-  claim if succeeds and result is some(syncer) {
-    any io.open(_) returned file { identical(file, syncer.file) }
-  }
-
-  claim if succeeds and result is some(syncer) {
-    any io.File.stat(first) returned opened {
-      any io.File.stat(second) returned held {
-        identical(first, syncer.file) and identical(second, locked) and opened.is_same_file(held)
-      }
-    }
-  }
-
-  file = io.open(path)
-  is_same = file.stat().is_same_file(locked.stat()) catch e {
-    close(file)
-    fail e
-  }
-
-  if is_same { return Syncer { path, file } }
-  close(file)
-  none
-}
-
-// It fails with `missing` if the file has no name left, since what's saved in it would be lost.
-// Some disks don't count links, so the name is checked too.
-fn Syncer.sync(self) {
-  @file.sync()
-  if file_details.metadata_of(@file).links == 0 and not has_name(@file, @path) {
-    fail @file.error(:missing)
-  }
-}
-
 // The right to make one commit. It holds the file's lock, so its snapshot stays current.
-pub type Editor { path: Path, file: io.File, syncer: Syncer, pub readonly snapshot: Snapshot }
+pub type Editor { writer: Writer, pub readonly snapshot: Snapshot }
   claim @snapshot.image.unreadable.is_empty()
 
 // An edit doesn't take these for damage. The error may pass, and an edit after a needless fallback
@@ -114,30 +75,33 @@ pub type CommitFailure =
   | unconfirmed(io.Error)  // the new header may or may not have been saved
 
 pub fn open_to_edit(path: Path) -> Editor {
-  claim never uses files except [files.read, io.File.lock, io.open_to_write, close]
+  claim never uses files except [files.read, io.File.lock, io.open_to_write, writer.close_quietly]
   claim before io.File.lock(_, _, is_shared) { not is_shared }
   claim before io.File.read_exact(file, _, _) { io.File.lock(file, _, _) returned _ }
   claim before io.File.read_exact(file, _, _) { was_named_when_locked(path, file) }
-  claim if succeeds { image_of(result.file) returned result.snapshot.image }
-  claim if succeeds { Syncer.open(path, result.file) returned some(result.syncer) }
+  claim if succeeds {
+    image_of(result.writer.locked) returned result.snapshot.image
+  }
+
+  claim if succeeds {
+    writer.open_syncer(path, result.writer.locked) returned some(result.writer.syncer)
+  }
+
   claim if succeeds { io.File.read_exact never failed }
   claim every image_of(_) returned image {
     image.unreadable.is_empty() or fails Unreadable { pages: image.unreadable }
   }
 
-  (file, syncer) = locking.open_locked(
+  writer = locking.open_locked(
     path,
     is_shared: false,
     () => io.open_to_write(path, create: false),
-    locked => {
-      second = try Syncer.open(path, locked)
-      some((locked, second))
-    },
+    file => Writer.open(path, file),
   )
 
-  image = image_of(file)
+  image = image_of(writer.locked)
   if not image.unreadable.is_empty() { fail Unreadable { pages: image.unreadable } }
-  Editor { path, file, syncer, snapshot: Snapshot.of(image) }
+  Editor { writer, snapshot: Snapshot.of(image) }
 }
 
 // The header that isn't current, or a page that neither header reaches.
@@ -154,13 +118,13 @@ pub fn Editor.commit(take self, contents: [u8]) -> u64 {
   spec recovered = (old @snapshot).recovered
   claim never uses files except [
     files.read,
-    write_durably,
+    Writer.write_durably,
     io.File.resize,
     io.File.sync,
     io.sync_parent,
-    close,
+    writer.close_quietly,
   ]
-  claim before write_durably(_, _, writes) {
+  claim before Writer.write_durably(_, writes) {
     every write in writes { may_overwrite(recovered, write.page) }
   }
 
@@ -178,34 +142,31 @@ pub fn Editor.commit(take self, contents: [u8]) -> u64 {
 
   // The file is cut back as planned, and only before anything is written.
   claim before io.File.resize(file, size) {
-    identical(file, old @file)
-      and not write_durably called
+    identical(file, (old @writer).locked)
+      and not Writer.write_durably called
       and any plan.next_generation(_, _, _) returned next { size == next.used_pages * page_size }
   }
 
   // What earlier runs left is on the disk first, and all that's written is the plan or a header.
-  claim before write_durably(_, _, writes) {
-    io.File.sync((old @syncer).file) returned _
-      and io.sync_parent(old @path) returned _
+  claim before Writer.write_durably(_, writes) {
+    io.File.sync((old @writer).syncer) returned _
+      and io.sync_parent((old @writer).path) returned _
       and any plan.next_generation(_, _, _) returned next {
         writes == next.writes or (writes is [only] and only.page == next.slot.page)
       }
   }
 
   // It writes through the locked handle, and syncs that same file through one that can't write.
-  claim before write_durably(file, syncer, _) {
-    identical(file, old @file)
-      and (identical(syncer, old @syncer) or Syncer.open(_, file) returned some(syncer))
-  }
+  claim before Writer.write_durably(used, _) { writer.has_same_file(old @writer, used) }
 
   // If there's a tombstone, it's on the disk before any page is written.
-  claim before write_tombstone(_, _, slot, tombstone) {
-    not write_durably called and any plan.next_generation(_, _, _) returned next {
+  claim before write_tombstone(_, slot, tombstone) {
+    not Writer.write_durably called and any plan.next_generation(_, _, _) returned next {
       slot == next.slot and next.tombstone == tombstone
     }
   }
 
-  claim before write_durably(_, _, writes) {
+  claim before Writer.write_durably(_, writes) {
     any plan.next_generation(_, _, _) returned next {
       write_tombstone returned _ or match next.tombstone {
         some(tombstone) => writes == [Write { page: next.slot.page, bytes: tombstone.encode() }]
@@ -215,20 +176,22 @@ pub fn Editor.commit(take self, contents: [u8]) -> u64 {
   }
 
   // The pages are on the disk before the header is written, and the header is before this returns.
-  claim before write_header(_, _, _, _) {
-    any plan.next_generation(_, _, _) returned next { write_durably(_, _, next.writes) returned _ }
+  claim before write_header(_, _, _) {
+    any plan.next_generation(_, _, _) returned next {
+      Writer.write_durably(_, next.writes) returned _
+    }
   }
 
   claim if succeeds {
     any plan.next_generation(_, _, _) returned next {
-      write_durably.calls.size == (if next.tombstone is none { 2 } else { 3 })
-        and write_header(_, _, next.slot, next.header.encode()) returned _
+      Writer.write_durably.calls.size == (if next.tombstone is none { 2 } else { 3 })
+        and write_header(_, next.slot, next.header.encode()) returned _
         and result == next.header.generation
     }
   }
 
   // The header is the new one, or else the one that it replaced, which is being put back.
-  claim before write_header(_, _, slot, bytes) {
+  claim before write_header(_, slot, bytes) {
     any plan.next_generation(_, _, _) returned next {
       slot == next.slot
         and if write_header called {
@@ -248,40 +211,31 @@ pub fn Editor.commit(take self, contents: [u8]) -> u64 {
   }
 
   // However it ends, the file is closed, and its lock is held until nothing is left to change.
-  claim close(old @file) called
-  claim before write_durably(_, _, _) { not close called }
-  claim before io.File.resize(_, _) { not close called }
+  claim writer.close_quietly((old @writer).locked) called
+  claim before Writer.write_durably(_, _) { not writer.close_quietly called }
+  claim before io.File.resize(_, _) { not writer.close_quietly called }
 
   generation = @write_generation(contents) catch e {
-    close(take @syncer.file)
-    close(take @file)
+    (take @writer).close()
     fail e
   }
 
-  close(take @syncer.file)
-  close(take @file)
+  (take @writer).close()
   generation
 }
 
-// If a file is just dropped and closing it fails, as it does after a failed sync, the runtime
-// prints a notice for programmers. That failure is no news: each write has been synced, or
-// reported.
-fn close(take file: io.File) {
-  file.close() catch _ {}
-}
-
-fn Editor.write_generation(self, contents: [u8]) -> u64 {
+fn Editor.write_generation(edit self, contents: [u8]) -> u64 {
   next = plan.next_generation(@snapshot.image, @snapshot.recovered, contents)
   {
     @prepare(next.used_pages)
-    if next.tombstone is some(tombstone) { write_tombstone(@file, @syncer, next.slot, tombstone) }
-    write_durably(@file, @syncer, next.writes)
+    if next.tombstone is some(tombstone) { write_tombstone(@writer, next.slot, tombstone) }
+    @writer.write_durably(next.writes)
   } catch e {
     fail CommitFailure.not_saved(e)
   }
 
   // This is the commit. Until the header is whole, nothing leads to the pages above.
-  write_header(@file, @syncer, next.slot, next.header.encode()) catch e {
+  write_header(@writer, next.slot, next.header.encode()) catch e {
     @restore_header(next.slot, next.tombstone) catch _ { fail CommitFailure.unconfirmed(e) }
     fail CommitFailure.not_saved(e)
   }
@@ -292,68 +246,31 @@ fn Editor.write_generation(self, contents: [u8]) -> u64 {
 fn Editor.prepare(self, used_pages: Int) {
   // A run that was killed may have left its header, or the file's name, in memory only. The disk
   // would then still have the header before it, which reaches pages that look free.
-  @syncer.sync()
-  sync_name(@path)
+  @writer.sync_file_and_name()
 
   // This gives back unused space. It also drops any blocks that a failed sync added, which some
   // file systems never save however often they're written again.
-  if @snapshot.image.bytes.size > used_pages * page_size { @file.resize(used_pages * page_size) }
-}
-
-// If the path is a link, the file's own name may be in another folder. As in `io.sync_parent`, a
-// folder that we may not reach is left out, such as the one behind /proc/self/fd/0.
-fn sync_name(path: Path) {
-  io.sync_parent(path)
-  target = file_details.resolve_link(path) catch io.Error { reason: :denied, .. } { return }
-  if target.display() != path.display() { io.sync_parent(target) }
+  if @snapshot.image.bytes.size > used_pages * page_size { @writer.cut_to(used_pages) }
 }
 
 // A header whose sync failed still reads back, though the disk may never get it. The next run would
 // take it for current, and overwrite the only good one.
-fn Editor.restore_header(self, slot: Slot, tombstone: Header?) {
-  // A handle whose sync has failed refuses any other.
-  syncer = Syncer.open(@path, @file) else fail @file.error(:changed)
+fn Editor.restore_header(edit self, slot: Slot, tombstone: Header?) {
+  @writer.renew_syncer()
   found = pages.page_at(@snapshot.image, slot.page) else panic("the headers come before the table")
-  bytes = tombstone?.encode() else copy found
-  write_header(@file, syncer, slot, bytes) catch e {
-    close(take syncer.file)
-    fail e
-  }
-
-  close(take syncer.file)
+  write_header(@writer, slot, tombstone?.encode() else copy found)
 }
 
 // If this fails, nothing needs putting back. The file hasn't grown, so whatever is left in the slot
 // still can't pass, and the next edit writes the tombstone again.
-fn write_tombstone(file: io.File, syncer: Syncer, slot: Slot, tombstone: Header) {
-  write_durably(file, syncer, [Write { page: slot.page, bytes: tombstone.encode() }])
+fn write_tombstone(writer: Writer, slot: Slot, tombstone: Header) {
+  writer.write_durably([Write { page: slot.page, bytes: tombstone.encode() }])
 }
 
-fn write_header(file: io.File, syncer: Syncer, slot: Slot, bytes: [u8]) {
+fn write_header(writer: Writer, slot: Slot, bytes: [u8]) {
   claim if succeeds {
-    write_durably(_, _, [Write { page: slot.page, bytes }]) returned _
+    Writer.write_durably(_, [Write { page: slot.page, bytes }]) returned _
   }
 
-  write_durably(file, syncer, [Write { page: slot.page, bytes }])
-}
-
-fn write_durably(file: io.File, syncer: Syncer, writes: [Write]) {
-  claim never uses files except [files.read, io.File.write_at, io.File.sync]
-  claim before io.File.write_at(written, _, _) { identical(written, file) }
-  claim before io.File.sync(synced) { identical(synced, syncer.file) }
-  claim before io.File.write_at(_, at, bytes) {
-    not io.File.sync called
-      and io.File.write_at.calls.size < writes.size
-      and at == writes[io.File.write_at.calls.size].page * page_size
-      and bytes == writes[io.File.write_at.calls.size].bytes
-  }
-
-  claim if succeeds {
-    io.File.write_at.calls.size == writes.size
-      and io.File.write_at never failed
-      and io.File.sync returned _
-  }
-
-  for write in writes { file.write_at(Int(write.page) * page_size, write.bytes) }
-  syncer.sync()
+  writer.write_durably([Write { page: slot.page, bytes }])
 }

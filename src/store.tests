@@ -61,9 +61,9 @@ test "power cuts in a row, which leave garbage in torn pages, lose nothing confi
 fn save_and_be_killed(contents: [u8]) {
   killed = read("show")
   next = plan.next_generation(killed.image, killed.recovered, contents)
-  file = io.open_to_write("show")
-  write_durably(file, Syncer { path: "show", file: io.open("show") }, next.writes)
-  file.write_at(Int(next.slot.page) * page_size, next.header.encode())
+  writing = Writer.open("show", io.open_to_write("show")) else panic("nothing replaces the show")
+  writing.write_durably(next.writes)
+  writing.locked.write_at(Int(next.slot.page) * page_size, next.header.encode())
 }
 
 test "a header that a killed run never synced is saved before its predecessor's pages are reused" {
