@@ -3,6 +3,7 @@ import cli
 import io
 import system
 import ./command { Command }
+import ./commit
 import ./cues { Stack }
 import ./plan
 import ./recovery
@@ -211,7 +212,7 @@ fn main() -> u8 {
         say("the edit wasn't saved: {wording.unreadable(failure.pages)}")
         exit_failed
       }
-      store.CommitFailure(failure) => stop(exit_failed, wording.commit_failure(failure))
+      commit.Failure(failure) => stop(exit_failed, wording.commit_failure(failure))
       plan.NoHigherGeneration(_) => stop(exit_failed, "the file has run out of generation numbers")
       recovery.NothingVerifies(damage) =>
         stop(exit_unusable, "{refusing}: {wording.nothing_verifies(damage)}")

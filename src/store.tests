@@ -102,7 +102,7 @@ const syncs_before_header = 3
 test "pages that a failed sync added to the file aren't built on" {
   create("show", "one")
   Disk.syncs_before_failure = syncs_before_pages
-  expect open_to_edit("show").commit("two") fails CommitFailure.not_saved(_)
+  expect open_to_edit("show").commit("two") fails commit.Failure.not_saved(_)
   Disk.syncs_before_failure = none
 
   expect save("three")
@@ -117,7 +117,7 @@ test "the old header isn't put back into another file that has taken the name" {
   io.save("show", noise(3 * page_size, 1))
 
   Disk.syncs_before_failure = syncs_before_header
-  expect editor.commit("two") fails CommitFailure.unconfirmed(_)
+  expect editor.commit("two") fails commit.Failure.unconfirmed(_)
   expect io.read("show") == noise(3 * page_size, 1)
 }
 
@@ -265,7 +265,7 @@ fn expect_all_or_nothing(before: Snapshot, edited: [u8]) {
       editor = open_to_edit("show")
       if cuts_power { Disk.power_loss_after = changes } else { Disk.failing_changes = [changes] }
       is_confirmed = (editor.commit(edited) > 0) catch e {
-        expect changes < many_changes and (cuts_power or e is CommitFailure.not_saved(_))
+        expect changes < many_changes and (cuts_power or e is commit.Failure.not_saved(_))
         false
       }
 

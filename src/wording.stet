@@ -1,12 +1,12 @@
 // What the operator reads.
 import io
+import ./commit
 import ./cues { Cue, Edit, Stack }
 import ./header { Slot }
 import ./recovery { Generation, NothingVerifies, Recovered }
 import ./request { Request }
 import ./selection { Selection }
 import ./sheet
-import ./store { CommitFailure }
 import ./undo { Earlier }
 
 pub fn number(value: cues.Number) -> Text { value.text().without_trailing_zeros() }
@@ -83,7 +83,7 @@ fn commit_error(error: io.Error) -> Text {
   "{error.path}: it was removed or replaced during the edit"
 }
 
-pub fn commit_failure(failure: CommitFailure) -> Text {
+pub fn commit_failure(failure: commit.Failure) -> Text {
   match failure {
     :not_saved(error) => "the edit wasn't saved: {commit_error(error)}"
     :unconfirmed(error) => "the edit may or may not have been saved: {commit_error(error)}"
