@@ -4,11 +4,11 @@ import ./header { Slot }
 import ./pages { Image, page_size }
 import ./plan { Plan }
 import ./shadow { Write }
-import ./writer { Writer }
+import ./writer { Trouble, Writer }
 
 pub type Failure =
-  | not_saved(io.Error)
-  | unconfirmed(io.Error)  // the new header may or may not have been saved
+  | not_saved(Trouble)
+  | unconfirmed(Trouble)  // the new header may or may not have been saved
 
 // What a commit writes, in order. Only some plans have a tombstone, and the old header is only put
 // back if the new one fails.
@@ -72,7 +72,7 @@ pub fn carry_out(edit show: Writer, image: Image, next: Plan) fails Failure {
 
   claim if fails Failure.not_saved(_) {
     next_step(next) is :tombstone | :pages | :new_header
-      or last Writer.write_durably returned _ and next_step(next) is :nothing_more
+      or (next_step(next) is :nothing_more and last Writer.write_durably returned _)
   }
 
   {

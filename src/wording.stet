@@ -1,5 +1,4 @@
 // What the operator reads.
-import io
 import ./commit
 import ./cues { Cue, Edit, Stack }
 import ./header { Slot }
@@ -8,6 +7,7 @@ import ./request { Request }
 import ./selection { Selection }
 import ./sheet
 import ./undo { Earlier }
+import ./writer { Trouble }
 
 pub fn number(value: cues.Number) -> Text { value.text().without_trailing_zeros() }
 
@@ -77,16 +77,17 @@ pub fn undo_refusal(reason: undo.Refusal) -> Text {
   }
 }
 
-// The show was there when the edit began, and its name may lead to another by now.
-fn commit_error(error: io.Error) -> Text {
-  if error.reason is not :missing { return error.unquoted() }
-  "{error.path}: it was removed or replaced during the edit"
+fn trouble(cause: Trouble) -> Text {
+  match cause {
+    :gone(name) => "{name}: it was removed or replaced during the edit"
+    :disk(error) => error.unquoted()
+  }
 }
 
 pub fn commit_failure(failure: commit.Failure) -> Text {
   match failure {
-    :not_saved(error) => "the edit wasn't saved: {commit_error(error)}"
-    :unconfirmed(error) => "the edit may or may not have been saved: {commit_error(error)}"
+    :not_saved(cause) => "the edit wasn't saved: {trouble(cause)}"
+    :unconfirmed(cause) => "the edit may or may not have been saved: {trouble(cause)}"
   }
 }
 

@@ -15,6 +15,16 @@ pub type Writer {
   spent_syncers: List<io.File> = [],  // no handle is closed until the writing is over
 }
 
+// Why a write or a sync failed.
+pub type Trouble =
+  | gone(name: Text)  // the show was removed or replaced, so what's written to it would be lost
+  | disk(io.Error)
+
+// The show and its folder were there when it was locked, so whatever is missing has gone since.
+fn trouble_from(take error: io.Error) -> Trouble {
+  if error.reason is :missing { :gone(error.path) } else { :disk(error) }
+}
+
 // Returns none if the name now leads to another file.
 pub fn Writer.open(take path: Path, take locked: io.File) -> Writer? {
   syncer = try open_syncer(path, locked)
@@ -59,18 +69,20 @@ pub spec fn has_same_file(first: Writer, later: Writer) -> Bool {
       or open_syncer(_, later.locked) returned some(later.syncer))
 }
 
-// It fails with `missing` if the file has no name left, since what's saved in it would be lost.
-// Some disks don't count links, so the name is checked too.
-fn Writer.sync(self) {
-  @syncer.sync()
-  if file_details.metadata_of(@syncer).links == 0 and not locking.has_name(@syncer, @path) {
-    fail @syncer.error(:missing)
-  }
+fn Writer.sync(self) fails Trouble {
+  @syncer.sync() catch e { fail trouble_from(e) }
+  is_gone = @has_no_name() catch e { fail trouble_from(e) }
+  if is_gone { fail Trouble.gone(@syncer.name) }
 }
 
-pub fn Writer.sync_file_and_name(self) {
+// Some disks don't count links, so the name is checked too.
+fn Writer.has_no_name(self) -> Bool {
+  file_details.metadata_of(@syncer).links == 0 and not locking.has_name(@syncer, @path)
+}
+
+pub fn Writer.sync_file_and_name(self) fails Trouble {
   @sync()
-  sync_name(@path)
+  sync_name(@path) catch e { fail trouble_from(e) }
 }
 
 // If the path is a link, the file's own name may be in another folder. As in `io.sync_parent`, a
@@ -81,10 +93,12 @@ fn sync_name(path: Path) {
   if target.display() != path.display() { io.sync_parent(target) }
 }
 
-pub fn Writer.cut_to(self, page_count: Int) { @locked.resize(page_count * page_size) }
+pub fn Writer.cut_to(self, page_count: Int) fails Trouble {
+  @locked.resize(page_count * page_size) catch e { fail trouble_from(e) }
+}
 
 // Makes just these writes, in order, and then syncs them.
-pub fn Writer.write_durably(self, writes: [Write]) {
+pub fn Writer.write_durably(self, writes: [Write]) fails Trouble {
   claim never uses files except [files.read, io.File.write_at, io.File.sync]
   claim before io.File.write_at(written, _, _) { identical(written, @locked) }
   claim before io.File.sync(synced) { identical(synced, @syncer) }
@@ -101,7 +115,10 @@ pub fn Writer.write_durably(self, writes: [Write]) {
       and io.File.sync returned _
   }
 
-  for write in writes { @locked.write_at(Int(write.page) * page_size, write.bytes) }
+  for write in writes {
+    @locked.write_at(Int(write.page) * page_size, write.bytes) catch e { fail trouble_from(e) }
+  }
+
   @sync()
 }
 
