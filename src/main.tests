@@ -13,11 +13,11 @@ import ./plan
 import ./sectors { BadSectors }
 import ./shadow { Write }
 
-fn with_tool(scene: fn()) { scenarios.run(main, autostart: false, scene) }
+pub fn with_tool(scene: fn()) { scenarios.run(main, autostart: false, scene) }
 
-fn printed(stdout: Str) -> CommandResult { CommandResult { stdout } }
+pub fn printed(stdout: Str) -> CommandResult { CommandResult { stdout } }
 
-fn stopped(exit_code: Int, message: Str) -> CommandResult {
+pub fn stopped(exit_code: Int, message: Str) -> CommandResult {
   CommandResult { exit_code, stderr: "cues: {message}\n" }
 }
 
@@ -28,40 +28,24 @@ fn make_show() {
   }
 }
 
-fn with_show(scene: fn()) {
+pub fn with_show(scene: fn()) {
   with_tool(() => {
     make_show()
     scene()
   })
 }
 
-const first_cue = "cue 1  fade 3s  1=100\n"
-const both_cues = "cue 1  fade 3s  1=100\ncue 2  fade 0s  2=50\n"
+pub const first_cue = "cue 1  fade 3s  1=100\n"
+pub const both_cues = "cue 1  fade 3s  1=100\ncue 2  fade 0s  2=50\n"
 
-const empty_change = "a change needs a fade or a level"
+pub const empty_change = "a change needs a fade or a level"
 
-fn show_bytes() -> List<u8> { read_file_bytes("show") else panic("the show exists") }
+pub fn show_bytes() -> List<u8> { read_file_bytes("show") else panic("the show exists") }
 
-fn damage(page: u32) {
+pub fn damage(page: u32) {
   var image = show_bytes()
   images.damage(edit image, page)
   write_file("show", image)
-}
-
-test "a new file has no cues" with scenarios {
-  with_tool(() => {
-    expect run_command("show list") == stopped(1, "show: no such file or folder")
-    expect run_command("show init") == printed("created an empty cue stack\n")
-    expect run_command("show list") == printed("")
-  })
-}
-
-test "init never replaces a file" with scenarios {
-  with_tool(() => {
-    write_file("show", "the script")
-    expect run_command("show init") == stopped(1, "show: it already exists")
-    expect read_file("show") == "the script"
-  })
 }
 
 test "whatever fails, init makes a whole file or none" with scenarios {
@@ -93,102 +77,7 @@ test "a file of another kind is refused" with scenarios {
   })
 }
 
-test "cues are added, changed, deleted and listed" with scenarios {
-  with_show(() => {
-    expect run_command("show list") == printed(both_cues)
-    expect run_command("show add 1.50 10=5 9=80 --fade 0.25")
-      == printed("added cue 1.5 (generation 4)\n")
-    expect run_command("show change 1 1=0") == printed("changed cue 1 (generation 5)\n")
-    expect run_command("show delete 2") == printed("deleted cue 2 (generation 6)\n")
-    expect run_command("show list")
-      == printed("cue 1  fade 3s  blackout\ncue 1.5  fade 0.25s  9=80 10=5\n")
-  })
-}
-
-test "a range is changed or deleted in one generation" with scenarios {
-  with_show(() => {
-    expect run_command("show add 2.001").exit_code == 0
-    expect run_command("show change 1-2 --fade 5 2=0 7=70")
-      == printed("changed 2 cues (generation 5)\n")
-    expect run_command("show change 2-2 8=80") == printed("changed 1 cue (generation 6)\n")
-    outside = "cue 2.001  fade 0s  blackout\n"
-    expect run_command("show list")
-      == printed("cue 1  fade 5s  1=100 7=70\ncue 2  fade 5s  7=70 8=80\n{outside}")
-    expect run_command("show delete 0.5-2") == printed("deleted 2 cues (generation 7)\n")
-    expect run_command("show list") == printed(outside)
-  })
-}
-
-test "an empty or a backward range writes nothing" with scenarios {
-  verb = each("change --fade 1", "delete")
-  with_show(() => {
-    before = show_bytes()
-    expect run_command("show {verb} 10-19.0") == stopped(1, "there's no cue from 10 to 19")
-    expect run_command("show {verb} 1.5-1.5") == stopped(1, "there's no cue from 1.5 to 1.5")
-    expect run_command("show {verb} 2-1").exit_code == 2
-    expect show_bytes() == before
-  })
-}
-
-test "cues are moved and copied with their fades and levels" with scenarios {
-  with_show(() => {
-    expect run_command("show move 1-2 2") == printed("moved 2 cues (generation 4)\n")
-    expect run_command("show copy 2 10") == printed("copied 1 cue (generation 5)\n")
-    expect run_command("show move 1.5-5 9") == printed("moved 2 cues (generation 6)\n")
-    expect run_command("show copy 10-19 0") == printed("copied 2 cues (generation 7)\n")
-    expect run_command("show move 10 10") == printed("moved 1 cue (generation 8)\n")
-    expect run_command("show list").stdout.lines() == [
-      "cue 0  fade 3s  1=100",
-      "cue 0.5  fade 0s  2=50",
-      "cue 9.5  fade 3s  1=100",
-      "cue 10  fade 3s  1=100",
-      "cue 10.5  fade 0s  2=50",
-    ]
-  })
-}
-
-const largest_number = "9223372036854775.807"
-
-test "a refused move or copy writes nothing" with scenarios {
-  with_show(() => {
-    expect run_command("show copy 1-2 31").exit_code == 0
-    before = show_bytes()
-    expect run_command("show copy 1-2 2") == stopped(1, "there's already a cue 2")
-    expect run_command("show copy 1 1") == stopped(1, "there's already a cue 1")
-    verb = each("move", "copy")
-    expect run_command("show {verb} 0-9 30") == stopped(1, "there's already a cue 31")
-    expect run_command("show {verb} 31-32 1") == stopped(1, "there's already a cue 1")
-    expect run_command("show {verb} 10-19 50") == stopped(1, "there's no cue from 10 to 19")
-    expect run_command("show {verb} 10 50") == stopped(1, "there's no cue 10")
-    expect run_command("show {verb} 1-2 {largest_number}")
-      == stopped(1, "cue 2 would get a number that's too large to hold")
-    for wrong in ["1", "2-1 5", "1 -1", "1 5-6", "1 5 6"] {
-      expect run_command("show {verb} {wrong}").exit_code == 2
-    }
-
-    expect show_bytes() == before
-
-    // Only the cues have to fit, and not the end of the range.
-    expect run_command("show {verb} 32-{largest_number} {largest_number}").exit_code == 0
-    expect run_command("show list").stdout.ends_with("cue {largest_number}  fade 0s  2=50\n")
-  })
-}
-
-test "a refused edit writes nothing" with scenarios {
-  with_show(() => {
-    before = show_bytes()
-    expect run_command("show add 1.0") == stopped(1, "there's already a cue 1")
-    expect run_command("show change 3 1=1") == stopped(1, "there's no cue 3")
-    expect run_command("show delete 3") == stopped(1, "there's no cue 3")
-    for wrong in ["x", "-1", "3.0001", "3 --fade -1", "3 1=101", "3 0=1", "3 1", "3 1=5 1=6"] {
-      expect run_command("show add {wrong}").exit_code == 2
-    }
-
-    expect show_bytes() == before
-    expect run_command("other add 1") == stopped(1, "other: no such file or folder")
-    expect read_file("other") is none
-  })
-}
+pub const largest_number = "9223372036854775.807"
 
 test "whatever fails, an edit is complete or absent, and stays once it's confirmed" with scenarios {
   set_time_limit(120s)
@@ -204,133 +93,11 @@ test "whatever fails, an edit is complete or absent, and stays once it's confirm
   with_show(() => check_all_or_nothing("show {command}", reads: ["show list"]))
 }
 
-test "a sheet's lines act in order, in one generation, even if they alter nothing" with scenarios {
-  with_show(() => {
-    expect run_command("show apply -", input: "add 3\nmove 3 4\ndelete 4")
-      == printed("applied 3 edits (generation 4)\n")
-    expect run_command("show list") == printed(both_cues)
-    write_file("cuts", "# Act two is cut.\ndelete 2-9\n")
-    expect run_command("show apply cuts") == printed("applied 1 edit (generation 5)\n")
-    expect run_command("show list") == printed(first_cue)
-  })
-}
-
-test "a comment ends at a lone carriage return" with scenarios {
-  with_show(() => {
-    expect run_command("show apply --replace -", input: "add 1 # sunrise\radd 2\radd 3\r")
-      == printed("applied 3 edits (generation 4)\n")
-    expect run_command("show list").stdout.lines().size == 3
-  })
-}
-
-test "a sheet that's malformed, refused, unreadable or empty writes nothing" with scenarios {
-  with_show(() => {
-    before = show_bytes()
-    refused = "delete 1\n\nchange 9 1=1\nadd 2\n"
-    expect run_command("show apply -", input: refused) == stopped(1, "line 3: there's no cue 9")
-
-    // These are found before the show is opened, so they come first even if there's none.
-    show = each("show", "missing")
-    expect run_command("{show} apply -", input: "{refused}ad 5\nlist\n")
-      == stopped(1, "line 5: unknown command ad. Did you mean add?")
-    expect run_command("{show} apply -", input: "# add 3\n") == stopped(1, "the sheet has no edits")
-    expect run_command("{show} apply act1") == stopped(1, "act1: no such file or folder")
-    expect run_command("{show} apply .") == stopped(1, ".: it's a folder")
-    expect show_bytes() == before
-  })
-}
-
 test "whatever fails, a sheet is complete or absent" with scenarios {
   set_time_limit(120s)
   with_show(() => {
     write_file("act1", "cue 2 fade 1s 5=55\ncopy 1-2 11\ndelete 2\nchange 1-12 7=70\n")
     check_all_or_nothing(each("show apply act1", "show apply --replace act1"), reads: ["show list"])
-  })
-}
-
-test "an act is loaded, renumbered and replaced" with scenarios {
-  with_tool(() => {
-    write_file(
-      "act1",
-      "# Act one\ncue 1  fade 3s  1=100 2=50\nadd 2 --fade 1.5 3=80  # sunrise\n\nadd\t2.5 9=9\r\ncue 2.5 fade 0.25s 4=40\ncue 3  fade 0s  blackout",
-    )
-    expect run_command("show init").exit_code == 0
-    expect run_command("show apply act1") == printed("applied 5 edits (generation 2)\n")
-    expect run_command("show move 1-3 2") == printed("moved 4 cues (generation 3)\n")
-    expect run_command("show apply -", input: "delete 2\n# Cue 4 is in the way.\nmove 3-3.5 3.5\n")
-      == stopped(1, "line 3: there's already a cue 4")
-    sheet_text = "copy 1-3.5 11\nchange 12-13 --fade 5 2=0 7=70\ndelete 3.1-4\n"
-    expect run_command("show apply -", input: sheet_text)
-      == printed("applied 3 edits (generation 4)\n")
-    expect run_command("show list") == printed(
-      "cue 2  fade 3s  1=100 2=50\ncue 3  fade 1.5s  3=80\ncue 12  fade 5s  1=100 7=70\ncue 13  fade 5s  3=80 7=70\ncue 13.5  fade 0.25s  4=40\n"
-    )
-    expect run_command("show apply --replace -", input: "cue 12  fade 2s  5=55\nadd 2\n")
-      == printed("applied 2 edits (generation 5)\n")
-    expect run_command("show list") == printed("cue 2  fade 0s  blackout\ncue 12  fade 2s  5=55\n")
-  })
-}
-
-test "a sheet's cues are listed in order after a copy, a change and some refusals" with scenarios {
-  with_tool(() => {
-    write_file("act1", "\u{feff}cue 2.50 fade 0s blackout\ncue 1 fade 2s 10=100 9=50 3=0\n")
-    expect run_command("show init") == printed("created an empty cue stack\n")
-    expect run_command("show apply act1") == printed("applied 2 edits (generation 2)\n")
-    expect run_command("show copy 0.5-3 10") == printed("copied 2 cues (generation 3)\n")
-    expect run_command("show change 12-12 --fade 0.25 7=70")
-      == printed("changed 1 cue (generation 4)\n")
-    expect run_command("show init") == stopped(1, "show: it already exists")
-    expect run_command("show move 1-2.5 {largest_number}")
-      == stopped(1, "cue 2.5 would get a number that's too large to hold")
-    expect run_command("show delete 3-10.499") == stopped(1, "there's no cue from 3 to 10.499")
-    expect run_command("show list") == printed(
-      "cue 1  fade 2s  9=50 10=100\ncue 2.5  fade 0s  blackout\ncue 10.5  fade 2s  9=50 10=100\ncue 12  fade 0.25s  7=70\n"
-    )
-  })
-}
-
-test "replacing needs edits and a show that opens, and warns of a fallback" with scenarios {
-  with_bad_sectors([2], () => {
-    write_file("act1", both_cues)
-    before = show_bytes()
-    expect run_command("show apply --replace -") == stopped(1, "the sheet has no edits")
-    expect run_command("show apply --replace -", input: "delete 1")
-      == stopped(1, "line 1: there's no cue 1")
-    expect run_on_bad_disk("show apply --replace act1")
-      == stopped(1, "the edit wasn't saved: the disk can't read page 2")
-    expect show_bytes() == before
-    expect run_command("other apply --replace act1") == stopped(1, "other: no such file or folder")
-    write_file("other", plan.first_image("the script").bytes)
-    expect run_command("other apply --replace act1").exit_code == 4
-
-    damage(6)
-    replaced = run_command("show apply act1 --replace")
-    expect replaced.stdout == "applied 2 edits (generation 4)\n"
-    expect replaced.stderr.contains("falling back to generation 2")
-    expect run_command("show list") == printed(both_cues)
-  })
-}
-
-test "a sheet that can only be read in part isn't applied" with scenarios {
-  // The show is too short to have this page.
-  with_bad_sectors([40], () => {
-    write_file("act1", "change 1 1=5\n".repeat(20_000))
-    before = show_bytes()
-    expect run_on_bad_disk("show apply act1") == stopped(1, "act1: the system reported an error")
-    expect show_bytes() == before
-  })
-}
-
-test "a slow sheet holds up no other command, and acts on what they left" with scenarios {
-  with_show(() => {
-    slow = scenarios.start_command("show apply -")
-    slow.type_text("delete 2-3\n")
-    scenarios.wait(30s)
-    expect run_command("show add 3") == printed("added cue 3 (generation 4)\n")
-    slow.close_input()
-    expect slow.wait_for_exit(2s) == 0
-    expect slow.stdout() == "applied 1 edit (generation 5)\n" and slow.stderr() == ""
-    expect run_command("show list") == printed(first_cue)
   })
 }
 
@@ -517,7 +284,7 @@ test "a changed byte never shows wrong cues, and verify finds it" (position: u16
 }
 
 // Only `run_on_bad_disk` meets the bad sectors.
-fn with_bad_sectors(bad_pages: [Int], errors_pass: Bool = false, scene: fn()) {
+pub fn with_bad_sectors(bad_pages: [Int], errors_pass: Bool = false, scene: fn()) {
   scenarios.run(
     main,
     autostart: false,
@@ -529,7 +296,9 @@ fn with_bad_sectors(bad_pages: [Int], errors_pass: Bool = false, scene: fn()) {
   )
 }
 
-fn run_on_bad_disk(arguments: Str) -> CommandResult { run_command(arguments, program: "bad disk") }
+pub fn run_on_bad_disk(arguments: Str) -> CommandResult {
+  run_command(arguments, program: "bad disk")
+}
 
 fn read_warning(named: Str) -> Text {
   "cues: warning: the disk can't read {named}; copy the show to a sound disk\n"
@@ -617,12 +386,6 @@ test "a long run of bad sectors is named in full, up to a last page that's cut s
       == CommandResult { stdout: both_cues, stderr: read_warning(named) }
     expect run_on_bad_disk("show add 3")
       == stopped(1, "the edit wasn't saved: the disk can't read {named}")
-  })
-}
-
-test "a folder is called a folder" with scenarios {
-  with_tool(() => {
-    expect run_command(". list") == stopped(1, ".: it's a folder")
   })
 }
 
