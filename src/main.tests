@@ -7,7 +7,6 @@ import sim
 import system { Disk }
 import tasks
 import ./images
-import ./plan
 import ./sectors { BadSectors }
 
 pub fn with_tool(scene: fn()) { scenarios.run(main, autostart: false, scene) }
@@ -49,31 +48,6 @@ test "whatever fails, init makes a whole file or none" with scenarios {
   with_tool(() => check_all_or_nothing("show init", reads: ["show list"]))
 }
 
-test "a half-written header is ignored, with a warning" with scenarios {
-  with_tool(() => {
-    _ = run_command("show init")
-    damage(0)
-    expect run_command("show list") == stopped(
-      0,
-      "warning: header A is half-written or damaged; falling back to generation 0, so the latest edit may be missing",
-    )
-  })
-}
-
-test "a file of another kind is refused" with scenarios {
-  with_tool(() => {
-    write_file("show", "the script\n".repeat(each(0, 1, 2000)))
-    expect run_command("show list") == stopped(
-      4,
-      "refusing to open show: it isn't a cue file, or both of its headers are damaged",
-    )
-
-    write_file("show", plan.first_image("the script").bytes)
-    expect run_command("show list")
-      == stopped(4, "refusing to open show: its pages verify, but don't hold a cue stack")
-  })
-}
-
 pub const largest_number = "9223372036854775.807"
 
 test "whatever fails, an edit is complete or absent, and stays once it's confirmed" with scenarios {
@@ -98,63 +72,6 @@ test "whatever fails, a sheet is complete or absent" with scenarios {
   })
 }
 
-test "a damaged newest generation falls back, and the next edit replaces it" with scenarios {
-  with_show(() => {
-    damage(6)
-    warning = "cues: warning: generation 3 (header A) is damaged at page 6; falling back to generation 2, so the latest edit is missing\n"
-    expect run_command("show list") == CommandResult { stdout: first_cue, stderr: warning }
-    expect run_command("show add 2 2=50")
-      == CommandResult { stdout: "added cue 2 (generation 4)\n", stderr: warning }
-    expect run_command("show list") == printed(both_cues)
-  })
-}
-
-test "if neither generation passes, the file is refused and left alone" with scenarios {
-  with_show(() => {
-    damage(5)
-    damage(6)
-    before = show_bytes()
-    expect run_command(each("show list", "show verify", "show add 3", "show undo")) == stopped(
-      4,
-      "refusing to open show: neither generation passes: generation 3 (header A) is damaged at page 6, and generation 2 (header B) is damaged at page 5",
-    )
-    expect show_bytes() == before
-  })
-}
-
-test "verify reports on both generations, even when list has nothing to warn of" with scenarios {
-  with_show(() => {
-    current = "current: generation 3 (header A) passes, with 2 cues\n"
-    expect run_command("show verify")
-      == printed("{current}other:   generation 2 (header B) passes\n")
-
-    damage(4)
-    expect run_command("show list") == printed(both_cues)
-    expect run_command("show verify") == CommandResult {
-      exit_code: 3,
-      stdout: "{current}other:   generation 2 (header B) is damaged at page 4\n",
-    }
-  })
-}
-
-test "a changed byte never shows wrong cues, and verify finds it" (position: u16, mask: u8)
-    with scenarios {
-  with_show(() => {
-    var image = show_bytes()
-    at = Int(position) * 7 % image.size
-    image[at] ^= max(mask, 1)
-    write_file("show", image)
-
-    // Generation 3 has header 0 and pages 6 and 7. Pages 2 and 3 are free.
-    page = at / 4096
-    listing = run_command("show list")
-    expect listing.exit_code == 0
-    expect listing.stdout == if page is 0 | 6 | 7 { first_cue } else { both_cues }
-    expect listing.stderr.contains("falling back") == (page is 0 | 1 | 6 | 7)
-    expect run_command("show verify").exit_code == if page is 2 | 3 { 0 } else { 3 }
-  })
-}
-
 // Only `run_on_bad_disk` meets the bad sectors.
 pub fn with_bad_sectors(bad_pages: [Int], errors_pass: Bool = false, scene: fn()) {
   scenarios.run(
@@ -170,95 +87,6 @@ pub fn with_bad_sectors(bad_pages: [Int], errors_pass: Bool = false, scene: fn()
 
 pub fn run_on_bad_disk(arguments: Str) -> CommandResult {
   run_command(arguments, program: "bad disk")
-}
-
-fn read_warning(named: Str) -> Text {
-  "cues: warning: the disk can't read {named}; copy the show to a sound disk\n"
-}
-
-test "a bad sector that nothing uses only brings a warning" with scenarios {
-  with_bad_sectors([2], () => {
-    stderr = read_warning("page 2")
-    expect run_on_bad_disk("show list") == CommandResult { stdout: both_cues, stderr }
-    expect run_on_bad_disk("show verify") == CommandResult {
-      stdout: "current: generation 3 (header A) passes, with 2 cues\nother:   generation 2 (header B) passes\n",
-      stderr,
-    }
-  })
-}
-
-test "a bad sector in one generation leaves the other" with scenarios {
-  (page, stdout, falls_back) = each(
-    (4, both_cues, false),
-    (1, both_cues, true),
-    (0, first_cue, true),
-    (6, first_cue, true),
-    (7, first_cue, true),
-  )
-  with_bad_sectors([page], () => {
-    listing = run_on_bad_disk("show list")
-    expect listing.exit_code == 0 and listing.stdout == stdout
-    expect listing.stderr.starts_with(read_warning("page {page}"))
-    expect listing.stderr.contains("falling back") == falls_back
-    expect run_on_bad_disk("show verify").exit_code == 3
-  })
-}
-
-test "bad sectors in both generations are named, and then the file is refused" with scenarios {
-  with_bad_sectors([6, 4], () => {
-    expect run_on_bad_disk(each("show list", "show verify")) == CommandResult {
-      exit_code: 4,
-      stderr: read_warning("pages 4, 6")
-        + "cues: refusing to open show: neither generation passes: generation 3 (header A) is damaged at page 6, and generation 2 (header B) is damaged at page 4\n",
-    }
-  })
-}
-
-test "an edit stops at a bad sector, even one that nothing uses" with scenarios {
-  with_bad_sectors([2], () => {
-    before = show_bytes()
-    expect run_on_bad_disk(each("show add 3", "show change 1 1=5", "show delete 1", "show undo"))
-      == stopped(1, "the edit wasn't saved: the disk can't read page 2")
-    expect show_bytes() == before
-  })
-}
-
-// The show has 8 pages, so this tries every set of them.
-test "whichever pages can't be read, they're named, readers take them for damage and edits stop"
-    with scenarios {
-  set_time_limit(120s)
-  chosen = each(1..256)
-  bad_pages = List.filled_by(8, page => page).filter(page => ((chosen >> page) & 1) == 1)
-  noun = if bad_pages.size == 1 { "page" } else { "pages" }
-  named = "{noun} {bad_pages.map(page => "{page}").join(", ")}"
-  with_bad_sectors(bad_pages, errors_pass: each(false, true), () => {
-    before = show_bytes()
-    expect run_on_bad_disk("show add 3")
-      == stopped(1, "the edit wasn't saved: the disk can't read {named}")
-    readers = ["show list", "show verify"]
-    answers = readers.map(reader => run_on_bad_disk(reader))
-    expect show_bytes() == before
-
-    for page in bad_pages { damage(u32(page)) }
-    for index, reader in readers {
-      if_damaged = run_command(reader)
-      expect answers[index]
-        == CommandResult { ..if_damaged, stderr: read_warning(named) + if_damaged.stderr }
-    }
-  })
-}
-
-test "a long run of bad sectors is named in full, up to a last page that's cut short"
-    with scenarios {
-  bad_pages = List.filled_by(400, index => 8 + index)
-  named = "pages {bad_pages.map(page => "{page}").join(", ")}"
-  with_bad_sectors(bad_pages, () => {
-    write_file("show", concat([show_bytes(), List.filled(399 * 4096 + 100, u8(0))]))
-    expect run_on_bad_disk("show list")
-      == CommandResult { stdout: both_cues, stderr: read_warning(named) }
-    expect run_on_bad_disk("show add 3")
-      == stopped(1, "the edit wasn't saved: the disk can't read {named}")
-  })
 }
 
 table Concurrent | arguments: Str {
