@@ -1,15 +1,16 @@
-// These tests run the real main on a simulated machine.
-import server/scenarios {
-  CommandResult, check_all_or_nothing, check_concurrent, power_loss, read_file, read_file_bytes,
-  run_command, set_disk_fault, write_file,
-}
-import sim
+// Helpers for the tests in scenes/, which run the real main on a simulated machine.
 import system { Disk }
 import tasks
+import server/scenarios { CommandResult, read_file_bytes, run_command, set_disk_fault, write_file }
+import ./commit { Sync, syncs_before, usual_syncs }
 import ./images
 import ./sectors { BadSectors }
 
-pub fn with_tool(scene: fn()) { scenarios.run(main, autostart: false, scene) }
+pub const first_cue = "cue 1  fade 3s  1=100\n"
+pub const both_cues = "cue 1  fade 3s  1=100\ncue 2  fade 0s  2=50\n"
+
+pub const empty_change = "a change needs a fade or a level"
+pub const largest_number = "9223372036854775.807"
 
 pub fn printed(stdout: Str) -> CommandResult { CommandResult { stdout } }
 
@@ -17,7 +18,9 @@ pub fn stopped(exit_code: Int, message: Str) -> CommandResult {
   CommandResult { exit_code, stderr: "cues: {message}\n" }
 }
 
-// Cue 1 is in generation 2 (header B), and cue 2 joins it in generation 3 (header A).
+pub fn with_tool(scene: fn()) { scenarios.run(main, autostart: false, scene) }
+
+// The older generation has `first_cue`, and the newer `both_cues`. layout.tests names their pages.
 fn make_show() {
   for command in ["init", "add 1 --fade 3 1=100", "add 2 2=50"] {
     expect run_command("show {command}").exit_code == 0
@@ -31,20 +34,18 @@ pub fn with_show(scene: fn()) {
   })
 }
 
-pub const first_cue = "cue 1  fade 3s  1=100\n"
-pub const both_cues = "cue 1  fade 3s  1=100\ncue 2  fade 0s  2=50\n"
-
-pub const empty_change = "a change needs a fade or a level"
-
 pub fn show_bytes() -> List<u8> { read_file_bytes("show") else panic("the show exists") }
 
-pub fn damage(page: u32) {
+pub fn damage(page: Int) {
   var image = show_bytes()
-  images.damage(edit image, page)
+  images.damage(edit image, u32(page))
   write_file("show", image)
 }
 
-pub const largest_number = "9223372036854775.807"
+// The next commit's syncs work until this one, and from there on they all fail.
+pub fn fail_from(failing: Sync, syncs: [Sync] = usual_syncs) {
+  set_disk_fault(:error_after(syncs_before(failing, syncs)))
+}
 
 // Only `run_on_bad_disk` meets the bad sectors.
 pub fn with_bad_sectors(bad_pages: [Int], errors_pass: Bool = false, scene: fn()) {

@@ -1,15 +1,19 @@
 // Pages that the disk can't read.
 import server/scenarios { CommandResult, run_command, write_file }
+import ../layout {
+  free_data, newer_data, newer_header, newer_table, older_data, older_header, page_count,
+}
 import ../main {
   both_cues, damage, first_cue, run_on_bad_disk, show_bytes, stopped, with_bad_sectors,
 }
+import ../pages { page_size }
 
 fn read_warning(named: Str) -> Text {
   "cues: warning: the disk can't read {named}; copy the show to a sound disk\n"
 }
 
 test "a bad sector that nothing uses only brings a warning" with scenarios {
-  with_bad_sectors([2], () => {
+  with_bad_sectors([free_data], () => {
     stderr = read_warning("page 2")
     expect run_on_bad_disk("show list") == CommandResult { stdout: both_cues, stderr }
     expect run_on_bad_disk("show verify") == CommandResult {
@@ -21,11 +25,11 @@ test "a bad sector that nothing uses only brings a warning" with scenarios {
 
 test "a bad sector in one generation leaves the other" with scenarios {
   (page, stdout, falls_back) = each(
-    (4, both_cues, false),
-    (1, both_cues, true),
-    (0, first_cue, true),
-    (6, first_cue, true),
-    (7, first_cue, true),
+    (older_data, both_cues, false),
+    (older_header, both_cues, true),
+    (newer_header, first_cue, true),
+    (newer_data, first_cue, true),
+    (newer_table, first_cue, true),
   )
   with_bad_sectors([page], () => {
     listing = run_on_bad_disk("show list")
@@ -37,7 +41,7 @@ test "a bad sector in one generation leaves the other" with scenarios {
 }
 
 test "bad sectors in both generations are named, and then the file is refused" with scenarios {
-  with_bad_sectors([6, 4], () => {
+  with_bad_sectors([newer_data, older_data], () => {
     expect run_on_bad_disk(each("show list", "show verify")) == CommandResult {
       exit_code: 4,
       stderr: read_warning("pages 4, 6")
@@ -47,7 +51,7 @@ test "bad sectors in both generations are named, and then the file is refused" w
 }
 
 test "an edit stops at a bad sector, even one that nothing uses" with scenarios {
-  with_bad_sectors([2], () => {
+  with_bad_sectors([free_data], () => {
     before = show_bytes()
     expect run_on_bad_disk(each("show add 3", "show change 1 1=5", "show delete 1", "show undo"))
       == stopped(1, "the edit wasn't saved: the disk can't read page 2")
@@ -55,12 +59,12 @@ test "an edit stops at a bad sector, even one that nothing uses" with scenarios 
   })
 }
 
-// The show has 8 pages, so this tries every set of them.
+// This tries every set of the show's pages.
 test "whichever pages can't be read, they're named, readers take them for damage and edits stop"
     with scenarios {
   set_time_limit(120s)
-  chosen = each(1..256)
-  bad_pages = List.filled_by(8, page => page).filter(page => ((chosen >> page) & 1) == 1)
+  chosen = each(1..(1 << page_count))
+  bad_pages = List.filled_by(page_count, page => page).filter(page => ((chosen >> page) & 1) == 1)
   noun = if bad_pages.size == 1 { "page" } else { "pages" }
   named = "{noun} {bad_pages.map(page => "{page}").join(", ")}"
   with_bad_sectors(bad_pages, errors_pass: each(false, true), () => {
@@ -71,7 +75,7 @@ test "whichever pages can't be read, they're named, readers take them for damage
     answers = readers.map(reader => run_on_bad_disk(reader))
     expect show_bytes() == before
 
-    for page in bad_pages { damage(u32(page)) }
+    for page in bad_pages { damage(page) }
     for index, reader in readers {
       if_damaged = run_command(reader)
       expect answers[index]
@@ -82,10 +86,10 @@ test "whichever pages can't be read, they're named, readers take them for damage
 
 test "a long run of bad sectors is named in full, up to a last page that's cut short"
     with scenarios {
-  bad_pages = List.filled_by(400, index => 8 + index)
+  bad_pages = List.filled_by(400, index => page_count + index)
   named = "pages {bad_pages.map(page => "{page}").join(", ")}"
   with_bad_sectors(bad_pages, () => {
-    write_file("show", concat([show_bytes(), List.filled(399 * 4096 + 100, u8(0))]))
+    write_file("show", concat([show_bytes(), List.filled(399 * page_size + 100, u8(0))]))
     expect run_on_bad_disk("show list")
       == CommandResult { stdout: both_cues, stderr: read_warning(named) }
     expect run_on_bad_disk("show add 3")

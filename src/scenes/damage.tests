@@ -1,12 +1,17 @@
 // Opening a show that's damaged, or a file that isn't a show.
 import server/scenarios { CommandResult, run_command, write_file }
+import ../layout {
+  free_data, free_table, newer_data, newer_header, newer_table, older_data, older_header,
+  older_table,
+}
 import ../main { both_cues, damage, first_cue, printed, show_bytes, stopped, with_show, with_tool }
+import ../pages { page_size }
 import ../plan
 
 test "a half-written header is ignored, with a warning" with scenarios {
   with_tool(() => {
     _ = run_command("show init")
-    damage(0)
+    damage(newer_header)
     expect run_command("show list") == stopped(
       0,
       "warning: header A is half-written or damaged; falling back to generation 0, so the latest edit may be missing",
@@ -16,7 +21,7 @@ test "a half-written header is ignored, with a warning" with scenarios {
 
 test "a damaged newest generation falls back, and the next edit replaces it" with scenarios {
   with_show(() => {
-    damage(6)
+    damage(newer_data)
     warning = "cues: warning: generation 3 (header A) is damaged at page 6; falling back to generation 2, so the latest edit is missing\n"
     expect run_command("show list") == CommandResult { stdout: first_cue, stderr: warning }
     expect run_command("show add 2 2=50")
@@ -27,8 +32,8 @@ test "a damaged newest generation falls back, and the next edit replaces it" wit
 
 test "if neither generation passes, the file is refused and left alone" with scenarios {
   with_show(() => {
-    damage(5)
-    damage(6)
+    damage(older_table)
+    damage(newer_data)
     before = show_bytes()
     expect run_command(each("show list", "show verify", "show add 3", "show undo")) == stopped(
       4,
@@ -58,7 +63,7 @@ test "verify reports on both generations, even when list has nothing to warn of"
     expect run_command("show verify")
       == printed("{current}other:   generation 2 (header B) passes\n")
 
-    damage(4)
+    damage(older_data)
     expect run_command("show list") == printed(both_cues)
     expect run_command("show verify") == CommandResult {
       exit_code: 3,
@@ -75,12 +80,13 @@ test "a changed byte never shows wrong cues, and verify finds it" (position: u16
     image[at] ^= max(mask, 1)
     write_file("show", image)
 
-    // Generation 3 has header 0 and pages 6 and 7. Pages 2 and 3 are free.
-    page = at / 4096
+    page = at / page_size
+    is_newer_lost = [newer_header, newer_data, newer_table].has(page)
     listing = run_command("show list")
     expect listing.exit_code == 0
-    expect listing.stdout == if page is 0 | 6 | 7 { first_cue } else { both_cues }
-    expect listing.stderr.contains("falling back") == (page is 0 | 1 | 6 | 7)
-    expect run_command("show verify").exit_code == if page is 2 | 3 { 0 } else { 3 }
+    expect listing.stdout == if is_newer_lost { first_cue } else { both_cues }
+    expect listing.stderr.contains("falling back") == (is_newer_lost or page == older_header)
+    expect run_command("show verify").exit_code
+      == if [free_data, free_table].has(page) { 0 } else { 3 }
   })
 }

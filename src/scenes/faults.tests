@@ -2,7 +2,12 @@
 import server/scenarios {
   check_all_or_nothing, power_loss, run_command, set_disk_fault, write_file,
 }
-import ../main { both_cues, damage, first_cue, printed, show_bytes, with_show, with_tool }
+import ../commit { syncs_when_cut_short, usual_syncs }
+import ../layout { newer_data, newer_header, newer_table }
+import ../main {
+  both_cues, damage, fail_from, first_cue, printed, show_bytes, with_show, with_tool,
+}
+import ../pages { page_size }
 
 fn wide_look(level: Int) -> Text { List.filled_by(2000, i => "{i + 1}={level}").join(" ") }
 
@@ -60,7 +65,7 @@ test "an edit of several pages, into reused space, is complete or absent too" wi
 
 test "an edit that replaces a damaged generation is complete or absent too" with scenarios {
   with_show(() => {
-    damage(each(0, 6, 7))
+    damage(each(newer_header, newer_data, newer_table))
     check_all_or_nothing("show add 5", reads: ["show list"])
   })
 }
@@ -68,20 +73,19 @@ test "an edit that replaces a damaged generation is complete or absent too" with
 test "an edit to a file that was cut short is complete or absent too" with scenarios {
   set_time_limit(120s)
   with_show(() => {
-    write_file("show", show_bytes()[..each(6 * 4096, 7 * 4096 + 100)])
+    write_file("show", show_bytes()[..each(newer_data * page_size, newer_table * page_size + 100)])
     check_all_or_nothing(each("show add 5", "show add 2 2=50"), reads: ["show list"])
   })
 }
 
-// An edit syncs the file and its folder, then its pages, and then its header.
 test "a failed sync is reported, and the file is still usable" with scenarios {
-  good_syncs = each(0..4)
+  failing = each(usual_syncs)
   with_show(() => {
-    set_disk_fault(:error_after(good_syncs))
+    fail_from(failing)
     failed = run_command("show add 3")
     set_disk_fault(:ok)
     expect failed.exit_code == 1 and failed.stdout == ""
-    outcome = if good_syncs < 3 { "wasn't saved" } else { "may or may not have been saved" }
+    outcome = if failing is not :header { "wasn't saved" } else { "may or may not have been saved" }
     expect failed.stderr.lines().size == 1
     expect failed.stderr.starts_with("cues: the edit {outcome}: ")
     expect run_command("show list") == printed(both_cues)
@@ -95,11 +99,12 @@ test "a failed sync is reported, and the file is still usable" with scenarios {
 test "an edit that wasn't saved doesn't bring back the one that was cut off" with scenarios {
   with_tool(() => {
     for command in ["init", "add 1 1=100"] { expect run_command("show {command}").exit_code == 0 }
-    write_file("show", show_bytes()[..6 * 4096 - 1])
+    whole = show_bytes()
+    write_file("show", whole[..whole.size - 1])
     before = run_command("show list")
     expect before.stdout == "" and before.stderr.contains("falling back to generation 1")
 
-    set_disk_fault(:error_after(each(0..4)))
+    fail_from(each(:file, :folder, :tombstone, :pages), syncs_when_cut_short)
     failed = run_command("show add 1 1=100")
     set_disk_fault(:ok)
     expect failed.stderr.contains("cues: the edit wasn't saved: ")
@@ -111,7 +116,7 @@ test "an edit that wasn't saved doesn't bring back the one that was cut off" wit
 
 test "an edit or an undo that couldn't be saved doesn't use up the undo" with scenarios {
   with_show(() => {
-    set_disk_fault(:error_after(each(0..4)))
+    fail_from(each(usual_syncs))
     expect run_command(each("show add 3", "show undo")).exit_code == 1
     set_disk_fault(:ok)
     expect run_command("show undo") == printed("restored generation 2 with 1 cue (generation 4)\n")

@@ -5,7 +5,9 @@ import system { Disk }
 import server/scenarios {
   CommandResult, check_concurrent, read_file_bytes, run_command, set_disk_fault, write_file,
 }
-import ../main { both_cues, printed, show_bytes, stopped, with_held_show, with_show, with_tool }
+import ../main {
+  both_cues, fail_from, printed, show_bytes, stopped, with_held_show, with_show, with_tool,
+}
 
 table Concurrent | arguments: Str {
   add            | "show add 3 3=30"
@@ -35,7 +37,7 @@ test "a reader never sees an edit that then fails" with scenarios {
     reader = each("show list", "show verify")
     before = run_command(reader)
     operation = each(1..=40)
-    set_disk_fault(:error_after(3))
+    fail_from(:header)
     (failed, seen) = sim.pause_at_file_operation(
       operation,
       500ms,

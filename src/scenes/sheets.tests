@@ -1,5 +1,6 @@
 // Applying sheets.
 import server/scenarios { run_command, write_file }
+import ../layout { free_data, newer_data }
 import ../main {
   both_cues, damage, first_cue, largest_number, printed, run_on_bad_disk, show_bytes, stopped,
   with_bad_sectors, with_show, with_tool,
@@ -84,7 +85,7 @@ test "a sheet's cues are listed in order after a copy, a change and some refusal
 }
 
 test "replacing needs edits and a show that opens, and warns of a fallback" with scenarios {
-  with_bad_sectors([2], () => {
+  with_bad_sectors([free_data], () => {
     write_file("act1", both_cues)
     before = show_bytes()
     expect run_command("show apply --replace -") == stopped(1, "the sheet has no edits")
@@ -97,7 +98,7 @@ test "replacing needs edits and a show that opens, and warns of a fallback" with
     write_file("other", plan.first_image("the script").bytes)
     expect run_command("other apply --replace act1").exit_code == 4
 
-    damage(6)
+    damage(newer_data)
     replaced = run_command("show apply act1 --replace")
     expect replaced.stdout == "applied 2 edits (generation 4)\n"
     expect replaced.stderr.contains("falling back to generation 2")
@@ -106,8 +107,8 @@ test "replacing needs edits and a show that opens, and warns of a fallback" with
 }
 
 test "a sheet that can only be read in part isn't applied" with scenarios {
-  // The show is too short to have this page.
-  with_bad_sectors([40], () => {
+  page_of_sheet = 40  // The show is too short to have it.
+  with_bad_sectors([page_of_sheet], () => {
     write_file("act1", "change 1 1=5\n".repeat(20_000))
     before = show_bytes()
     expect run_on_bad_disk("show apply act1") == stopped(1, "act1: the system reported an error")

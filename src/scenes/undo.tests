@@ -2,6 +2,7 @@
 import server/scenarios { CommandResult, run_command, write_file }
 import ../cues { Stack }
 import ../images
+import ../layout { newer_data, newer_header, newer_table, older_data, older_header, older_table }
 import ../main {
   damage, empty_change, first_cue, printed, show_bytes, stopped, with_show, with_tool,
 }
@@ -74,15 +75,15 @@ test "a half-typed change is refused, and doesn't use up the undo" with scenario
 
 test "an undo never brings back a damaged generation, whether older or newer" with scenarios {
   (page, cause) = each(
-    (0, "header A is half-written or damaged"),
-    (1, "header B is half-written or damaged"),
-    (4, "generation 2 (header B) is damaged at page 4"),
-    (5, "generation 2 (header B) is damaged at page 5"),
-    (6, "generation 3 (header A) is damaged at page 6"),
-    (7, "generation 3 (header A) is damaged at page 7"),
+    (newer_header, "header A is half-written or damaged"),
+    (older_header, "header B is half-written or damaged"),
+    (older_data, "generation 2 (header B) is damaged at page 4"),
+    (older_table, "generation 2 (header B) is damaged at page 5"),
+    (newer_data, "generation 3 (header A) is damaged at page 6"),
+    (newer_table, "generation 3 (header A) is damaged at page 7"),
   )
   with_show(() => {
-    damage(u32(page))
+    damage(page)
     before = show_bytes()
     warning = run_command("show list").stderr
     expect run_command("show undo")
@@ -116,7 +117,7 @@ test "an undo needs both generations to hold a cue stack" with scenarios {
 
 test "an edit that followed a fallback is undone to the cues that it found" with scenarios {
   with_show(() => {
-    damage(6)
+    damage(newer_data)
     expect run_command("show add 5").stdout == "added cue 5 (generation 4)\n"
     expect run_command("show undo") == printed("restored generation 2 with 1 cue (generation 5)\n")
     expect run_command("show list") == printed(first_cue)
@@ -126,7 +127,7 @@ test "an edit that followed a fallback is undone to the cues that it found" with
 test "generation 1 can be undone if an edit made it" with scenarios {
   with_tool(() => {
     expect run_command("show init").exit_code == 0
-    damage(0)
+    damage(newer_header)
     expect run_command("show apply -", input: each("add 1\nadd 2", "add 1\ndelete 1")).stdout
       == "applied 2 edits (generation 1)\n"
     expect run_command("show undo") == printed("restored generation 0 with 0 cues (generation 2)\n")
