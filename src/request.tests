@@ -1,4 +1,5 @@
 // Compares edits and sheets, from their text to their messages, with a plain model.
+import ./looks { Look }
 import ./wording
 
 // The model counts in halves, and has so few numbers that cues often meet.
@@ -6,9 +7,10 @@ type Half = Int where 0 <= it <= 7
 type Small = Int where 0 <= it <= 2
 type Verb = add | cue | change | delete | move | duplicate
 data Step { verb: Verb, from: Half, width: Half?, to: Half, fade: Small?, levels: [Small?; 2] }
-data Look { fade: Small = 0, levels: [Small; 2] = [0; 2] }
 type Model = Map<Int, Look>
 data Refused { message: Text }
+
+const channels: List<Int> = [1, 2]
 
 fn shown(half: Int) -> Text {
   if half % 2 == 0 { "{half / 2}" } else { "{half / 2}.5" }
@@ -20,7 +22,7 @@ fn Step.line(self) -> Text {
   fade = if @fade is some(seconds) { " --fade {seconds}" } else { "" }
   var given = ""
   for i, entry in @levels {
-    if entry is some(level) { given.add(" {i + 1}={level}") }
+    if entry is some(level) { given.add(" {channels[i]}={level}") }
   }
 
   match @verb {
@@ -34,9 +36,8 @@ fn Step.line(self) -> Text {
 }
 
 fn Step.look_after(self, take look: Look) -> Look {
-  look.fade = @fade else look.fade
-  for i, given in @levels { look.levels[i] = given else look.levels[i] }
-  look
+  given = @levels.map(entry => entry.map(level => Int(level)))
+  look.after(@fade.map(seconds => "{seconds}"), channels, given)
 }
 
 fn Step.model_after(self, before: Model) -> Model {
@@ -79,15 +80,9 @@ fn Step.model_after(self, before: Model) -> Model {
 }
 
 fn listing_of(model: Model) -> List<Text> {
-  model.entry_list().sorted_by(entry => entry.key).map(entry => {
-    var lit = ""
-    for i, level in entry.value.levels {
-      if level > 0 { lit.add(" {i + 1}={level}") }
-    }
-
-    if lit.is_empty() { lit = " blackout" }
-    "cue {shown(entry.key)}  fade {entry.value.fade}s {lit}"
-  })
+  model.entry_list()
+    .sorted_by(entry => entry.key)
+    .map(entry => entry.value.listed(shown(entry.key)))
 }
 
 // The listing, or else the message.

@@ -1,6 +1,7 @@
 // Compares runs of single edits and undos with a plain model.
 import server/scenarios { run_command }
 import ../cues
+import ../looks { Look }
 import ../main { empty_change, printed, stopped, with_tool }
 
 // There are few cues and channels, so that steps often name the same ones. As text, 10 would sort
@@ -12,7 +13,6 @@ const fades: List<Text> = ["0", "0.25", "30"]
 
 type Verb = add | change | delete
 data Step { verb: Verb, cue: Index, fade: Index?, levels: [cues.Percent?; 3], undos_after: Index }
-data Look { fade: Index = 0, levels: [cues.Percent; 3] = [0; 3] }
 
 fn Step.arguments(self) -> Text {
   var line = "show {@verb.name} {numbers[@cue]}"
@@ -27,23 +27,15 @@ fn Step.arguments(self) -> Text {
 
 fn Step.look_after(self, before: Look?) -> Look? {
   if @verb is :delete { return none }
-  var look = copy before else Look {}
-  look.fade = @fade else look.fade
-  for i, given in @levels { look.levels[i] = given else look.levels[i] }
-  look
+  look = copy before else Look {}
+  given = @levels.map(entry => entry.map(level => Int(level)))
+  look.after(@fade.map(fade => fades[fade]), channels, given)
 }
 
 fn listing_of(model: [Look?]) -> Text {
   var listing = ""
   for cue, entry in model {
-    look = entry else continue
-    var lit = ""
-    for i, level in look.levels {
-      if level > 0 { lit.add(" {channels[i]}={level}") }
-    }
-
-    if lit.is_empty() { lit = " blackout" }
-    listing.add("cue {numbers[cue]}  fade {fades[look.fade]}s {lit}\n")
+    if entry is some(look) { listing.add("{look.listed(numbers[cue])}\n") }
   }
 
   listing
