@@ -184,7 +184,7 @@ fn run(path: Path, typed: Command<cli.FileOrDash>) -> u8 {
 
   match typed {
     :init => init(path)
-    :add(_, _, _) | :change(_) | :delete(_) | :move(_, _) | :copy(_, _) =>
+    :add(_, _) | :change(_, _) | :delete(_) | :move(_, _) | :copy(_, _) =>
       edit_show(path, :request(:single(typed.as_edit() else panic("these commands are edits"))))
     :apply(source, loading) =>
       edit_show(path, :request(:sheet(read_sheet(source.path()), loading.replace)))
