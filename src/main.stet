@@ -93,38 +93,28 @@ fn read_sheet(path: Path?) -> Sheet {
   sheet.parse(io.reader_or_stdin(path).read_all())
 }
 
-// A new generation's cues come from the current ones, or else from the other generation.
-type Action = request(Request) | undo
-
-fn edit_show(path: Path, action: Action) {
+fn edit_show(path: Path, wanted: Request) {
   claim never uses files except [store.open_to_edit, store.Editor.commit]
   claim before io.open_to_write(_, may_create, _) { not may_create }
 
   // A fallback is never built on without its warning.
   claim before store.Editor.commit(editor, _) { stack_in(editor.snapshot) returned _ }
 
-  // What's committed is the stack that this editor found in the file, with the edit made. For an
-  // undo, it's the earlier stack that this editor found.
+  // What's committed is the request's outcome, for the cues that this editor found in the file.
   claim store.Editor.commit.calls.size <= 1
   claim before store.Editor.commit(editor, saved) {
     store.open_to_edit(path) returned editor
       and cues.decode(editor.snapshot.contents()) is some(found)
-      and match action {
-        :request(wanted) => wanted.applied_to(found) returns stack and saved == stack.encode()
-        :undo => undo.earlier(editor.snapshot) returns earlier and saved == earlier.stack.encode()
-      }
+      and wanted.outcome(editor.snapshot, found) returns outcome
+      and saved == outcome.stack.encode()
   }
 
   // An edit is confirmed only once it's on the disk.
   claim before Console.print(line) {
     any store.Editor.commit(_, _) returned generation {
-      match action {
-        :request(wanted) => any stack_in(_) returned found {
-          line == wording.confirmation(wording.summary(wanted, found), generation)
-        }
-        :undo => any undo.earlier(_) returned earlier {
-          line == wording.confirmation(wording.undo_summary(earlier), generation)
-        }
+      any stack_in(snapshot) returned found {
+        wanted.outcome(snapshot, found) returns outcome
+          and line == wording.confirmation(outcome.summary, generation)
       }
     }
   }
@@ -132,17 +122,9 @@ fn edit_show(path: Path, action: Action) {
   claim if succeeds { store.Editor.commit returned _ }
 
   editor = store.open_to_edit(path)
-  found = stack_in(editor.snapshot)
-  (done, stack) = match action {
-    :request(wanted) => (wording.summary(wanted, found), wanted.applied_to(found))
-    :undo => {
-      earlier = undo.earlier(editor.snapshot)
-      (wording.undo_summary(earlier), earlier.stack)
-    }
-  }
-
-  generation = editor.commit(stack.encode())
-  Console.print(wording.confirmation(done, generation))
+  outcome = wanted.outcome(editor.snapshot, stack_in(editor.snapshot))
+  generation = editor.commit(outcome.stack.encode())
+  Console.print(wording.confirmation(outcome.summary, generation))
 }
 
 fn list(path: Path) {
@@ -185,9 +167,8 @@ fn run(path: Path, typed: Command<cli.FileOrDash>) -> u8 {
   match typed {
     :init => init(path)
     :add(_, _) | :change(_, _) | :delete(_) | :move(_, _) | :copy(_, _) =>
-      edit_show(path, :request(:single(typed.as_edit() else panic("these commands are edits"))))
-    :apply(source, loading) =>
-      edit_show(path, :request(:sheet(read_sheet(source.path()), loading.replace)))
+      edit_show(path, :single(typed.as_edit() else panic("these commands are edits")))
+    :apply(source, loading) => edit_show(path, :sheet(read_sheet(source.path()), loading.replace))
     :undo => edit_show(path, :undo)
     :list => list(path)
     :verify => return verify(path)

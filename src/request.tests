@@ -1,6 +1,5 @@
 // Compares edits and sheets, from their text to their messages, with a plain model.
 import ./looks { Look }
-import ./wording
 
 // The model counts in halves, and has so few numbers that cues often meet.
 type Half = Int where 0 <= it <= 7

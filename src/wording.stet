@@ -3,9 +3,8 @@ import ./commit
 import ./cues { Cue, Edit, Stack }
 import ./header { Slot }
 import ./recovery { Generation, NothingVerifies, Recovered }
-import ./request { Request }
 import ./selection { Selection }
-import ./sheet
+import ./sheet { Sheet }
 import ./undo { Earlier }
 import ./writer { Trouble }
 
@@ -26,7 +25,8 @@ fn named_or_counted(named: Selection, found: Stack) -> Text {
   if named.is_range { counted(named, found) } else { "cue {number(named.first)}" }
 }
 
-fn edit_summary(wanted: Edit, found: Stack) -> Text {
+// What an edit does to the stack that it finds, as in "deleted 3 cues".
+pub fn edit_summary(wanted: Edit, found: Stack) -> Text {
   match wanted {
     :add(cue, _, _) => "added cue {number(cue)}"
     :set(cue, _, _) => "set cue {number(cue)}"
@@ -37,12 +37,8 @@ fn edit_summary(wanted: Edit, found: Stack) -> Text {
   }
 }
 
-// What a command does to the stack that it finds, as in "deleted 3 cues".
-pub fn summary(wanted: Request, found: Stack) -> Text {
-  match wanted {
-    :single(only) => edit_summary(only, found)
-    :sheet(edits, _) => "applied {edits.lines.size.with_noun("edit", "edits")}"
-  }
+pub fn sheet_summary(edits: Sheet) -> Text {
+  "applied {edits.lines.size.with_noun("edit", "edits")}"
 }
 
 pub fn undo_summary(earlier: Earlier) -> Text {
