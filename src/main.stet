@@ -164,14 +164,16 @@ fn run(path: Path, typed: Command<cli.FileOrDash>) -> u8 {
   claim edit_show.calls.size <= 1
   claim before read_sheet(_) { not edit_show called }
 
+  // Every other command is an edit, so one that's added without an arm below breaks this.
+  claim if succeeds and typed is not :init | :list | :verify { edit_show returned _ }
+
   match typed {
     :init => init(path)
-    :add(_, _) | :change(_, _) | :delete(_) | :move(_, _) | :copy(_, _) =>
-      edit_show(path, :single(typed.as_edit() else panic("these commands are edits")))
-    :apply(source, loading) => edit_show(path, :sheet(read_sheet(source.path()), loading.replace))
-    :undo => edit_show(path, :undo)
     :list => list(path)
     :verify => return verify(path)
+    :apply(source, loading) => edit_show(path, :sheet(read_sheet(source.path()), loading.replace))
+    :undo => edit_show(path, :undo)
+    else => if typed.as_edit() is some(wanted) { edit_show(path, :single(wanted)) }
   }
 
   0
