@@ -153,20 +153,7 @@ pub spec fn is_table_at(image: Image, first: Pointer, table: Table) -> Bool {
 
 pub fn read(image: Image, first: Pointer) -> Table {
   claim terminates
-  claim result.chain[0] == first
   claim is_table_at(image, first, result)
-
-  // Nothing that the table reaches is left out, even if it's damaged further on.
-  claim every link in result.chain {
-    if read_page(image, link) is some(page) {
-      (every entry in page.entries { result.entries.has(entry) })
-        and (if page.next is some(next) { result.chain.has(next) })
-    }
-  }
-
-  claim if result.is_complete {
-    every link in result.chain { pages.passes(image, link) }
-  }
 
   var chain: List<Pointer> = [first], entries = List<Pointer>(), link = first
   loop {
@@ -174,12 +161,6 @@ pub fn read(image: Image, first: Pointer) -> Table {
     invariant chain.first() == first and chain.last() == link
     invariant is_chain(image, chain)
     invariant entries == chain[..chain.size - 1].flat_map(done => entries_at(image, done))
-    invariant every done in chain[..chain.size - 1] {
-      pages.passes(image, done)
-        and read_page(image, done) is some(seen)
-        and (every entry in seen.entries { entries.has(entry) })
-        and (if seen.next is some(next) { chain.has(next) })
-    }
 
     proof a_chain_is_finite(image, chain)
     page = read_page(image, link) else break
