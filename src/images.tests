@@ -2,6 +2,7 @@
 import random
 import ./pages { Image, page_size }
 import ./shadow { Write }
+import ./store { Snapshot }
 
 pub fn noise(size: Int, seed: Int) -> List<u8> {
   var rng = random.new(seed)
@@ -17,3 +18,10 @@ pub fn apply(edit image: Image, writes: [Write]) {
 }
 
 pub fn damage(edit bytes: [u8], page: u32) { bytes[Int(page) * page_size + 9] ^= 0x40 }
+
+// What opening the image finds, as text.
+pub fn outcome(image: Image) -> Text {
+  found = Snapshot.of(image) catch _ { return "refused" }
+  contents = found.contents().utf8_lossy()
+  if found.recovered.fell_back() { "{contents}, fell back" } else { contents }
+}

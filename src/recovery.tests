@@ -1,4 +1,4 @@
-import ./images
+import ./images { outcome }
 import ./shadow { Shadow, Write }
 
 const shared_page: u32 = 2
@@ -21,12 +21,6 @@ fn two_generations(a_number: u64, b_number: u64) -> Image {
 
   images.apply(edit image, shadow.writes)
   image
-}
-
-fn outcome(image: Image) -> Text {
-  opened = recover(image) catch _ { return "refused" }
-  contents = concat(opened.current.data_pages(image)).utf8_lossy()
-  if opened.fell_back() { "{contents}, fell back" } else { contents }
 }
 
 // Slot B has the newer generation.

@@ -1,7 +1,10 @@
 import file_details
 import system { FakeDisk }
 import tasks
-import ./images { noise }
+import ./commit { syncs_before, syncs_when_cut_short }
+import ./header { Slot }
+import ./images { noise, outcome }
+import ./layout { newer_data, older_data, older_header, older_table }
 import ./sectors { BadSectors }
 import ./waiting { LongWait }
 
@@ -12,6 +15,9 @@ NoNotice is LongWait {
 }
 
 with Fs, Disk, FileInfo, FileControl = FakeDisk.new(), LongWait = NoNotice {}
+
+// The first edit's pages come straight after those of `create`, whatever follows it.
+const first_edit_data = older_data
 
 fn read(path: Path) -> Snapshot { Snapshot.of(read_image(path)) }
 
@@ -26,13 +32,15 @@ test "the other generation can be read, unless its header, data or table is dama
   expect read("show").other_contents()?.utf8_lossy() == "two"
 
   var image = io.read("show")
-  images.damage(edit image, each(1, 4, 5))
+  images.damage(edit image, each(older_header, older_data, older_table))
   io.save("show", image)
   expect read("show").other_contents() is none
 }
 
-// How many changes reach the disk before the power goes. A commit here makes fewer than 12.
-type Changes = Int where 0 <= it <= 12
+// A commit here makes fewer changes to the disk than this, so a fault after so many never comes.
+const many_changes = 14
+
+type Changes = Int where 0 <= it <= many_changes
 type Amount = Int where 0 <= it <= 12_000
 data Round { kept: Amount, added: Amount, cut_after: Changes, seed: u16 }
 
@@ -95,13 +103,9 @@ test "a name that a killed run never synced is saved, whichever way an edit reac
   expect read(path).contents() == "two".bytes
 }
 
-// A commit syncs the file and its folder, then its pages, and then its header.
-const syncs_before_pages = 2
-const syncs_before_header = 3
-
 test "pages that a failed sync added to the file aren't built on" {
   create("show", "one")
-  Disk.syncs_before_failure = syncs_before_pages
+  Disk.syncs_before_failure = syncs_before(:pages)
   expect open_to_edit("show").commit("two") fails commit.Failure.not_saved(_)
   Disk.syncs_before_failure = none
 
@@ -116,7 +120,7 @@ test "the old header isn't put back into another file that has taken the name" {
   io.rename("show", "moved")
   io.save("show", noise(3 * page_size, 1))
 
-  Disk.syncs_before_failure = syncs_before_header
+  Disk.syncs_before_failure = syncs_before(:header)
   expect editor.commit("two") fails commit.Failure.unconfirmed(_)
   expect io.read("show") == noise(3 * page_size, 1)
 }
@@ -254,9 +258,6 @@ test "disk errors and power cuts in any order lose nothing confirmed" (attempts:
   expect read("show").contents() == saved
 }
 
-// An edit makes fewer changes than this.
-const many_changes = 14
-
 // Fails each of the edit's changes in turn, and cuts the power at each.
 fn expect_all_or_nothing(before: Snapshot, edited: [u8]) {
   for changes in 0..=many_changes {
@@ -292,7 +293,8 @@ test "however a show was damaged or cut short, an edit that stops leaves what wa
   for contents in made { expect save(contents) }
 
   var image = io.read("show")
-  if each<u32?>(none, 0, 1, 4, 5) is some(page) { images.damage(edit image, page) }
+  damaged = each<u32?>(none, Slot.a.page, Slot.b.page, first_edit_data, first_edit_data + 1)
+  if damaged is some(page) { images.damage(edit image, page) }
   image.truncate(image.size - each(0, 1, page_size - 1, page_size, page_size + 1))
   before = Snapshot.of(Image { bytes: image }) catch _ { return }
 
@@ -309,17 +311,13 @@ test "a read error stops an edit, and isn't taken for damage once it has passed"
   expect read("show").contents() == "two".bytes
 }
 
-fn outcome() -> Text {
-  found = read("show") catch recovery.NothingVerifies(_) { return "refused" }
-  contents = found.contents().utf8_lossy()
-  if found.recovered.fell_back() { "{contents}, fell back" } else { contents }
-}
-
 // No bytes can stand in for such a page, since it may have held just those.
 test "a page that can't be read fails, whatever it held" {
   create("show", "one")
   expect save(List.filled(page_size, u8(each(0..256))))
-  with Disk = BadSectors { pages: [4] } { expect outcome() == "one, fell back" }
+  with Disk = BadSectors { pages: [first_edit_data] } {
+    expect outcome(read_image("show")) == "one, fell back"
+  }
 }
 
 // The remaining tests are README.md's limits. No confirmed edit is lost in silence.
@@ -332,13 +330,13 @@ test "if a header never reached the disk and the next is garbled, the file is re
 
   expect save("five")
   Disk.restart(0)
-  expect outcome() == "five"
+  expect outcome(read_image("show")) == "five"
 
   // This stands for a power cut that garbled that commit's header.
   var image = io.read("show")
   images.damage(edit image, read("show").recovered.current.slot.page)
   io.save("show", image)
-  expect outcome() == "refused"
+  expect outcome(read_image("show")) == "refused"
 }
 
 test "if a header never reached the disk, an undo may later find an older generation" {
@@ -352,36 +350,37 @@ test "if a header never reached the disk, an undo may later find an older genera
   expect save("five")
   expect read("show").other_contents()?.utf8_lossy() == "never on the disk"
   Disk.restart(0)
-  expect outcome() == "five" and read("show").other_contents()?.utf8_lossy() == "two"
+  expect outcome(read_image("show")) == "five"
+    and read("show").other_contents()?.utf8_lossy() == "two"
 }
 
 test "if the gap in a file that was cut short never reached the disk, opening falls back" {
   create("show", "one")
   expect save("two") and save("three")
-  io.save("show", io.read("show")[..6 * page_size])
+  io.save("show", io.read("show")[..newer_data * page_size])
 
-  // These need more than the two free pages, so they use the gap at page 6.
-  Disk.syncs_before_failure = syncs_before_pages + 1  // The tombstone has one too.
+  // These need more than the two free pages, so they use the gap.
+  Disk.syncs_before_failure = syncs_before(:pages, syncs_when_cut_short)
   expect not save(noise(3 * page_size, 4))
   Disk.syncs_before_failure = none
   expect save(noise(3 * page_size, 5))
   Disk.restart(0)
-  expect outcome() == "two, fell back"
+  expect outcome(read_image("show")) == "two, fell back"
 }
 
 test "if both generations come to share that gap, the file is refused, with no power cut" {
   create("show", "one")
   expect save("two") and save("three")
-  io.save("show", io.read("show")[..6 * page_size])
+  io.save("show", io.read("show")[..newer_data * page_size])
 
   contents = noise(3 * page_size, 4)
-  Disk.syncs_before_failure = syncs_before_pages + 1  // The tombstone has one too.
+  Disk.syncs_before_failure = syncs_before(:pages, syncs_when_cut_short)
   expect not save(contents)
   Disk.syncs_before_failure = none
   expect save(contents) and save(concat([contents, "more"]))
   expect read("show").recovered.is_sound()
   Disk.drop_cache()
-  expect outcome() == "refused"
+  expect outcome(read_image("show")) == "refused"
 }
 
 test "if a fresh copy of a show never reached the disk, the file is refused, with no power cut" {
@@ -393,5 +392,5 @@ test "if a fresh copy of a show never reached the disk, the file is refused, wit
   expect save(concat([contents, "more"]))
   expect read("show").recovered.is_sound()
   Disk.drop_cache()
-  expect outcome() == "refused"
+  expect outcome(read_image("show")) == "refused"
 }
