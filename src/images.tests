@@ -1,6 +1,7 @@
 // Helpers for tests that work on a file's image in memory.
 import random
 import ./pages { Image, page_size }
+import ./plan { Plan }
 import ./shadow { Write }
 import ./store { Snapshot }
 
@@ -15,6 +16,21 @@ pub fn apply(edit image: Image, writes: [Write]) {
     if image.bytes.size < start + page_size { image.bytes.grow_to(start + page_size, 0) }
     image.bytes[start..start + page_size].copy_from(write.bytes)
   }
+}
+
+// Does all that a commit does to the file before it writes its pages.
+pub fn begin_commit(edit image: Image, next: Plan) {
+  image.bytes.truncate(next.used_pages * page_size)
+  if next.tombstone is some(tombstone) {
+    apply(edit image, [Write { page: next.slot.page, bytes: tombstone.encode() }])
+  }
+}
+
+// Does all that a commit does to the file.
+pub fn commit(edit image: Image, next: Plan) {
+  begin_commit(edit image, next)
+  apply(edit image, next.writes)
+  apply(edit image, [Write { page: next.slot.page, bytes: next.header.encode() }])
 }
 
 pub fn damage(edit bytes: [u8], page: u32) { bytes[Int(page) * page_size + 9] ^= 0x40 }

@@ -8,15 +8,8 @@ fn plan_for(image: Image, contents: [u8]) -> Plan {
   next_generation(image, recovery.recover(image), contents)
 }
 
-fn write_header(edit image: Image, plan: Plan) {
-  images.apply(edit image, [Write { page: plan.slot.page, bytes: plan.header.encode() }])
-}
-
 fn commit(edit image: Image, contents: [u8]) {
-  plan = plan_for(image, contents)
-  image.bytes.truncate(plan.used_pages * page_size)
-  images.apply(edit image, plan.writes)
-  write_header(edit image, plan)
+  images.commit(edit image, plan_for(image, contents))
 }
 
 test "a new file holds its contents under both headers" {
@@ -54,11 +47,21 @@ test "a commit after a fallback outranks the damaged generation, and spares its 
   expect plan.writes.map(write => write.page) == [6, 7]
 }
 
+test "a generation that was cut off stays lost when an unfinished commit fills the gap" {
+  var image = first_image("one")
+  commit(edit image, "two")
+  image.bytes.truncate(image.bytes.size - 1)
+
+  plan = plan_for(image, "three")
+  images.begin_commit(edit image, plan)
+  images.apply(edit image, plan.writes)
+  expect images.outcome(image) == "one, fell back"
+}
+
 test "the highest generation number can't be followed" {
   var image = first_image("one")
   last = plan_for(image, "two")
-  images.apply(edit image, last.writes)
-  write_header(edit image, Plan {
+  images.commit(edit image, Plan {
     ..last,
     header: Header { ..last.header, generation: u64.max_value() },
   })
@@ -85,14 +88,13 @@ test "both generations survive any run of finished and unfinished commits" (edit
         previous = replace(edit current, edited)
       }
       :before_header(written) => {
-        image.bytes.truncate(plan.used_pages * page_size)
+        images.begin_commit(edit image, plan)
         for i, write in plan.writes {
           if (written >> (i % 8)) % 2 == 1 { images.apply(edit image, [write]) }
         }
       }
       :torn_header => {
-        images.apply(edit image, plan.writes)
-        write_header(edit image, plan)
+        images.commit(edit image, plan)
         images.damage(edit image.bytes, plan.slot.page)
         previous = none
       }

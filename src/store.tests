@@ -6,6 +6,7 @@ import ./header { Slot }
 import ./images { noise, outcome }
 import ./layout { newer_data, older_data, older_header, older_table }
 import ./sectors { BadSectors }
+import ./shadow { Write }
 import ./waiting { LongWait }
 
 data NoNotice {}
@@ -18,6 +19,7 @@ with Fs, Disk, FileInfo, FileControl = FakeDisk.new(), LongWait = NoNotice {}
 
 // The first edit's pages come straight after those of `create`, whatever follows it.
 const first_edit_data = older_data
+const first_edit_table = older_table
 
 fn read(path: Path) -> Snapshot { Snapshot.of(read_image(path)) }
 
@@ -67,11 +69,33 @@ test "power cuts in a row, which leave garbage in torn pages, lose nothing confi
 
 // This is all that a commit does, but for the last sync.
 fn save_and_be_killed(contents: [u8]) {
-  killed = read("show")
-  next = plan.next_generation(killed.image, killed.recovered, contents)
-  writing = Writer.open("show", io.open_to_write("show")) else panic("nothing replaces the show")
-  writing.write_durably(next.writes)
-  writing.locked.write_at(Int(next.slot.page) * page_size, next.header.encode())
+  Editor { writer: show, snapshot } = open_to_edit("show")
+  next = plan.next_generation(snapshot.image, snapshot.recovered, contents)
+  show.sync_file_and_name()
+  if snapshot.image.bytes.size > next.used_pages * page_size { show.cut_to(next.used_pages) }
+  if next.tombstone is some(tombstone) {
+    show.write_durably([Write { page: next.slot.page, bytes: tombstone.encode() }])
+  }
+
+  show.write_durably(next.writes)
+  show.locked.write_at(Int(next.slot.page) * page_size, next.header.encode())
+}
+
+test "save_and_be_killed makes every change that a commit does, but for the last" {
+  create("show", "one")
+  expect save("two") and save("three")
+  whole = io.read("show")
+  before = each<List<u8>>(whole, whole + noise(page_size, 1), whole[..newer_data * page_size])
+
+  io.save("show", before)
+  start = Disk.changes_tried
+  expect save("four")
+  (changes, committed) = (Disk.changes_tried - start, io.read("show"))
+
+  io.save("show", before)
+  restart = Disk.changes_tried
+  save_and_be_killed("four")
+  expect Disk.changes_tried - restart == changes - 1 and io.read("show") == committed
 }
 
 test "a header that a killed run never synced is saved before its predecessor's pages are reused" {
@@ -293,7 +317,7 @@ test "however a show was damaged or cut short, an edit that stops leaves what wa
   for contents in made { expect save(contents) }
 
   var image = io.read("show")
-  damaged = each<u32?>(none, Slot.a.page, Slot.b.page, first_edit_data, first_edit_data + 1)
+  damaged = each<u32?>(none, Slot.a.page, Slot.b.page, first_edit_data, first_edit_table)
   if damaged is some(page) { images.damage(edit image, page) }
   image.truncate(image.size - each(0, 1, page_size - 1, page_size, page_size + 1))
   before = Snapshot.of(Image { bytes: image }) catch _ { return }

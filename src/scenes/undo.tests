@@ -8,7 +8,6 @@ import ../main {
 }
 import ../plan
 import ../recovery
-import ../shadow { Write }
 
 test "a range is undone as a whole, and a second undo takes back the first" with scenarios {
   with_tool(() => {
@@ -103,11 +102,7 @@ test "an undo needs both generations to hold a cue stack" with scenarios {
     ),
   )
   var image = plan.first_image(older)
-  next = plan.next_generation(image, recovery.recover(image), newer)
-  images.apply(
-    edit image,
-    next.writes + [Write { page: next.slot.page, bytes: next.header.encode() }],
-  )
+  images.commit(edit image, plan.next_generation(image, recovery.recover(image), newer))
   with_tool(() => {
     write_file("show", image.bytes)
     expect run_command("show undo") == answer
