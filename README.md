@@ -289,3 +289,11 @@ That only shows in huge shows: 50,000 cues load in 0.1 s in playing order, but 1
 
 A program that writes over the show without taking its lock, during an edit, can undo that edit or
 have its own bytes spoiled.
+
+There are some smaller things to know:
+- An undo can need free space, since it writes the old cues again.
+- An edit after a fallback goes ahead even if its warning can't be written.
+- If `--fade` is given twice, the last one counts.
+- A file of another kind is read whole before it's refused, so a huge one takes as much memory.
+- If closing a file that was only read fails, the runtime adds a notice about lost writes. It can be ignored.
+- An `init` that can't sync its folder fails, but leaves the show, so a second `init` is refused.
