@@ -1,9 +1,13 @@
 # cues
 
-Keeps a theater's lighting cues in a crash-safe file. Kill it at any moment, and the edit is either
-complete or absent. Once it has confirmed an edit, that edit is on the disk.
+`cues` keeps a theater's lighting cues in a file that survives a crash. A cue is one lighting look, with
+a number, a fade time and the brightness of each channel. A show's file holds its cues in playing order,
+and you edit, list and verify them from the command line. If the program is killed at any moment, the
+edit is either complete or absent. Once it has confirmed an edit, that edit is on the disk.
 
-Build it with `stet build`, which writes tmp/main, and put that on your path as `cues`.
+## Getting started
+Run `stet build`, which writes the program to tmp/main, and put that on your path as `cues`. The examples
+on this page follow on from each other, starting in an empty folder.
 
     $ cues hamlet.cues init
     created an empty cue stack
@@ -26,8 +30,12 @@ Build it with `stet build`, which writes tmp/main, and put that on your path as 
     other:   generation 5 (header A) passes
 
 A cue's number and its fade, in seconds, are 0 or more, with up to three decimal places. A level is
-`CHANNEL=PERCENT`, and a channel that isn't listed is dark. `change` alters only what you name,
-and needs a fade or a level.
+`CHANNEL=PERCENT`, and a channel that isn't listed is dark. `add` refuses a number that's taken, and
+`change` and `delete` refuse one that isn't there. `change` alters only what you name, and needs a fade
+or a level. `cues --help` lists all the commands.
+
+Each edit makes a new *generation* of the show. The file keeps the current generation and the one before
+it, each under its own header, and `verify` checks every page of both.
 
 ## Many cues at once
 CUES is a cue's number, or a range `A-B`: every cue from A to B, both included. A and B needn't be
@@ -44,28 +52,45 @@ cues. Each of these commands is one edit and one generation.
 An empty range is refused. So is a move or a copy that would land on a cue that's staying, or on a
 number that's too large to hold, which is one above 9223372036854775.807.
 
-Each line of a sheet is an `add`, `change`, `delete`, `move` or `copy` as you'd type it after the file's
-name, or a cue as `list` prints it. That cue becomes exactly what the line says, whether or not it existed.
+A *sheet* is a text file of edits. Each line is an `add`, `change`, `delete`, `move` or `copy` as you'd type
+it after the file's name, or a cue as `list` prints it. That cue becomes exactly what the line says,
+whether or not it existed.
 
+    $ cat > act1 <<'END'
     # Act one
     cue 1  fade 3s  1=100 2=50
     add 2 --fade 1.5 3=80  # sunrise
     copy 1-2 11
+    END
+    $ cues tour.cues init
+    created an empty cue stack
+    $ cues tour.cues apply act1
+    applied 3 edits (generation 2)
+    $ cues tour.cues list
+    cue 1  fade 3s  1=100 2=50
+    cue 2  fade 1.5s  3=80
+    cue 11  fade 3s  1=100 2=50
+    cue 12  fade 1.5s  3=80
 
 A line ends at a line feed, a carriage return and line feed, or a lone carriage return, in any mix.
 Spaces or tabs separate words. Blank lines are ignored, as is the rest of a line from `#` on. If a line is
 malformed or refused, it's named and nothing is written. Nor is anything if the sheet can't be read or
 has no edits. The sheet is read before the show is opened, so a slow one holds nobody up, and
-`cues show list | cues show apply --replace -` works. Loading 2,000 cues of 512 channels takes about 0.2 s.
+you can pipe a show's own listing back into it:
+
+    $ cues tour.cues list | sed 's/3=80/3=60/' | cues tour.cues apply --replace -
+    applied 4 edits (generation 3)
+
+Loading 2,000 cues of 512 channels takes about 0.2 s.
 
 ## Undo
 `undo` brings back the cues of the other generation, the one on `verify`'s second line. A range or a
 whole sheet is undone as a whole.
 
-    $ cues tour.cues delete 10-190
-    deleted 181 cues (generation 5)
+    $ cues tour.cues delete 10-19
+    deleted 2 cues (generation 4)
     $ cues tour.cues undo
-    restored generation 4 with 310 cues (generation 6)
+    restored generation 3 with 4 cues (generation 5)
 
 An undo is an edit itself, and makes a new generation even if it alters nothing. So a second `undo`
 takes back the first, and there's no deeper history. A refused command doesn't use up the undo.
@@ -76,8 +101,8 @@ An undo of 2,000 cues of 512 channels takes about 0.1 s and 80 MB.
 
 ## When something goes wrong
 If the newest generation or either header is damaged, each command warns on standard error
-and uses the generation that passes. The two generations share their unchanged pages, so damage to
-one of those spoils both. Keep a backup too.
+and *falls back* to the generation that passes. The two generations share their unchanged pages, so
+damage to one of those spoils both. Keep a backup too.
 
 If the disk can't read a page, `list` and `verify` name it in a warning, count it as damaged, and go
 on. An edit names it, and stops without writing anything. Copy the show past its bad sectors, as below.
@@ -96,9 +121,14 @@ on. An edit names it, and stops without writing anything. Copy the show past its
 An edit is saved before it's confirmed, so after 101, 102 or 141 it may be there. `list` tells.
 
 ## Copying a show
-Each of these commands waits for an edit that's under way, and prints a last line if it has worked. If its
-source is missing, it fails, and creates or alters nothing. `safe` is a folder that you've made, on a
-sound disk. Use the files' own names, since a link would be replaced or removed, and not followed.
+These are shell commands for Linux. They need `flock` from util-linux, GNU coreutils' `cp`, `dd`, `mv`, `rm`
+and `sync`, and a shell whose `test` has `-ef`, as bash and dash do.
+
+Each of them waits for an edit that's under way, and prints a last line if it has worked. If its source
+is missing, it fails, and creates or alters nothing. Use the files' own names, since a link would be
+replaced or removed, and not followed. `safe` stands for a folder on a sound disk:
+
+    $ mkdir safe
 
 **Back up** the show. The old backup stays until the new one is whole, or if the show doesn't open:
 
@@ -114,21 +144,21 @@ sound disk. Use the files' own names, since a link would be replaced or removed,
         cp backup.cues hamlet.cues.part && sync hamlet.cues.part &&
         mv hamlet.cues.part hamlet.cues && sync . && echo restored ) 9< backup.cues
 
-**Move** it. This fails if `safe` already has a file of that name:
-
-    ( flock 9 && test hamlet.cues -ef /dev/fd/9 && test ! -e safe/hamlet.cues &&
-      cp -p hamlet.cues safe/hamlet.cues.part && sync safe/hamlet.cues.part &&
-      mv safe/hamlet.cues.part safe/hamlet.cues && sync safe && rm hamlet.cues &&
-      echo moved ) 9< hamlet.cues
-
 **Copy past bad sectors,** where `cp` would stop. This puts zeros in place of each page that it can't
-read, and never replaces a file either:
+read, and never replaces a file:
 
     ( flock 9 && test hamlet.cues -ef /dev/fd/9 &&
       dd if=hamlet.cues of=safe/rescued.cues bs=4096 conv=excl,noerror,sync,fsync &&
       sync safe && echo copied ) 9< hamlet.cues
 
 Then `verify` the copy. If it falls back, keep the original too, since the error may pass.
+
+**Move** it. This fails if `safe` already has a file of that name:
+
+    ( flock 9 && test hamlet.cues -ef /dev/fd/9 && test ! -e safe/hamlet.cues &&
+      cp -p hamlet.cues safe/hamlet.cues.part && sync safe/hamlet.cues.part &&
+      mv safe/hamlet.cues.part safe/hamlet.cues && sync safe && rm hamlet.cues &&
+      echo moved ) 9< hamlet.cues
 
 The `-ef` test stops a command whose show was replaced while it waited, so run it again. One that fails
 partway may leave a `.part` file, which you can remove. Never give `flock` a show's name, since it makes
@@ -257,8 +287,9 @@ from the choice of generation, the proofs don't rule out a panic or running out 
 ## Limits
 **After a disk error, copy the show to a sound disk at once, and use the copy.** When a sync has
 failed, the system may go on showing bytes that the disk never got, until it restarts or needs the
-memory. No command can tell, not even `verify`. There are three known ways in which confirmed edits
-are then lost. Each ends in a warning or a refusal, and each can cost the whole show.
+memory. No command can tell, not even `verify`, and nothing stops further edits. There are three known
+ways in which confirmed edits are then lost. Each ends in a warning or a refusal, and each can cost the
+whole show.
 - **A header never reaches the disk,** and a power cut then garbles the next edit's header. A header
   is left like that if its sync fails and putting the old one back fails or is killed, or if an edit
   is killed before that sync and the next edit's first sync fails.
@@ -266,6 +297,10 @@ are then lost. Each ends in a warning or a refusal, and each can cost the whole 
   is first filled. This needs no power cut.
 - **The file has just been copied into place,** and the first edit's first sync fails. This needs no
   power cut either. The commands in "Copying a show" sync their copies, which rules it out.
+
+A failed sync can drop what an earlier program left unsynced, as in the first and last of those cases.
+The edit then says that it wasn't saved, but `list` prints the cues that it did before only until the
+system restarts or needs the memory.
 
 A header that never reaches the disk can also mislead `undo`. After one more edit and a restart, the
 other generation is the one that this header should have replaced. If that still passes, `undo` brings
@@ -281,8 +316,8 @@ it. A local disk's does. Network and FUSE disks haven't been tried.
 
 A pipe whose writer was killed looks like one that ended, so `apply` takes what arrived for the whole
 sheet. With `--replace`, that drops the cues that hadn't arrived. To rule it out, go through a file, as
-in `cues old list > sheet && cues show apply --replace sheet`. Either way these are two commands, so
-`--replace` also discards any edit that's made between them.
+in `cues tour.cues list > sheet && cues tour.cues apply --replace sheet`. Either way these are two
+commands, so `--replace` also discards any edit that's made between them.
 
 A sheet's line that adds or removes a cue shifts those after it, and a move or a copy sorts the stack.
 That only shows in huge shows: 50,000 cues load in 0.1 s in playing order, but 100,000 take 35 s backward.
