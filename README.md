@@ -164,125 +164,99 @@ The `-ef` test stops a command whose show was replaced while it waited, so run i
 partway may leave a `.part` file, which you can remove. Never give `flock` a show's name, since it makes
 an empty file if there's none.
 
-## The file
-Pages are 4,096 bytes, numbers are little-endian, and the checksum is CRC-64/XZ.
-
-| Part | Layout |
-|-|-|
-| Pointer | page number (4 bytes), bytes used in that page (4), checksum of that whole page (8) |
-| Header, in pages 0 (A) and 1 (B) | checksum of the rest of the page (8), `CUESTAK1` (8), generation (8), pointer to the table |
-| Table page | pointer to the next table page, or zeros, then up to 255 pointers to data pages |
-| Data page | the next piece of the encoded cue stack |
-
-An edit writes its changed data pages and a new table to pages that neither header reaches, and
-syncs. Then it overwrites the header that isn't current, syncs again, and confirms. Each command
-reads and verifies the whole file, which takes under 0.1 s and 60 MB for 2,000 cues of 512 channels.
-
-If the file was cut short, making it longer could make a lost generation pass again. So an edit first
-replaces that generation's header with a *tombstone*, and syncs. This is a header with the same number,
-whose pointer uses 0 bytes of the damaged page, so that it can never pass.
-
-src/store.stet is the engine's interface, and stores any bytes. src/cues.stet is the cue stack,
-src/sheet.stet reads and applies sheets, and src/undo.stet finds what an undo brings back.
-
 ## What's proved
-The proofs cover what the program decides and what it writes to the show. Three jobs around every rule
-below are only tested:
-- Turning what you type, or a sheet's text, into the right command and edits.
-- Showing the answer: the number, fade and levels on each line of `list`, the words of each message,
-  that a warning reaches you, and the exit code.
-- That a command isn't stopped for some reason other than those given here.
+Stet's prover has shown that the promises in bold hold for every show and every edit, under the
+assumptions that follow them. The proofs cover what the program decides and what it writes to the show.
+Reading what you type and showing you the answer are only tested.
 
-**The cues**
-- Cues stay in order, one to a number. An edit does just what it names, to each cue of a range, and
-  leaves every other cue as it was. It's refused exactly when it finds no cue to act on, or needs a
-  number that's taken or too large. A stack decodes to what was encoded.
-- Each `change` that's taken for an edit has a fade or a level. How the others are refused is only tested.
-- A move or a copy loses and overwrites no cue, and alters no fade or level.
-- A sheet is used only once it has been read to its end, which is before the show is opened. Its edits
-  act in order, each on what the last left, and the first that's refused refuses them all.
-- Applying a show's listed cues with `--replace` gives exactly those cues. Printing the listing and
-  reading it back are only tested.
-- A command commits at most once, and confirms only after that has succeeded. It saves the file's cues
-  with the whole edit or sheet made, starting from no cues for `--replace`.
-- `undo` saves the other generation's cues, and only if that generation passes.
-- `list` prints a line for each cue of the generation that was opened, in order.
+**An edit does what you asked, and nothing else.** It acts on each cue that you named and leaves every
+other as it was, so your cues stay in order, one to a number. A move or a copy loses and overwrites no
+cue, and alters no fade or level. An edit is refused exactly when it finds no cue to act on, or needs a
+number that's taken or too large. A `change` with no fade and no level is never taken for an edit.
 
-**Opening**
-- A page counts as unreadable exactly when a read of it failed. The other pages are taken just as the
-  file holds them, if nothing changes it meanwhile.
-- `list` and `verify` warn of unreadable pages exactly when there are some, even if they then refuse
-  the file. An edit can't commit once a read has failed.
-- A table or data page is accepted exactly when it could be read, is all there and matches its
-  checksum, and any one changed byte fails that. A header is accepted only if it could be read and
-  matches its own, and reads back as written.
-- A table is read in order, with nothing left out or added, up to its end, a damaged page or a loop.
-- Of the generations whose table reads to its end and whose every page passes, the newest is opened,
-  and its contents are its data pages in order. The file is refused for damage exactly when there's
-  none. That choice ends without a panic, whatever the file holds.
-- A generation that passes still opens, unless a newer one does, whatever becomes of the pages that
-  aren't its own header, table or data.
-- Each edit that's saved, and each `list` or `verify` that finishes, warns of a fallback exactly when a
-  header isn't accepted or a newer generation was passed over.
-- When `verify` finishes, it finds the show sound exactly when both generations pass.
-- A command locks the show, and checks that it wasn't replaced meanwhile, before reading it. An edit
-  shares its lock with nobody, and keeps it until it has finished writing.
+**A sheet is made whole or not at all.** It's read to its end before the show is opened. Each of its edits
+acts on what the last one left, and the first that's refused refuses them all. With `--replace` it starts
+from no cues, and a show's listed cues then give exactly those cues.
 
-**A commit**
-- It writes only to the header that isn't current and to pages that neither header reaches, and never
-  cuts a reached page off the file. Its generation is higher than either header's.
-- It syncs what earlier runs left, writes and syncs the new pages, and then writes and syncs the header.
-  On a file that lacks a page which a header reaches, it writes and syncs a tombstone before any page.
-  It writes nothing else, except the header that it replaced if the last step fails, and to no other file.
-- It says that an edit wasn't saved only if the header was never written, or has been put back.
+**A confirmed edit is saved.** A command saves at most one generation, which has the whole edit, and
+confirms it only once it's synced. The show then opens with exactly those cues, and no warning. The
+generation before still passes, with the cues that it had.
 
-**What's found afterward** (src/guarantees.stet)
-- Once the pages and the header are written, the file opens with exactly the contents that were given,
-  and no warning. The generation before still passes, with the contents that it had.
-- If an edit stops before its header is whole, or puts back the one that it replaced, the generation
-  before opens, with the contents that it had, whatever has become of the new pages. That includes a file
-  that was damaged or cut short, whatever fills the gap as it grows.
-- A new file passes under both headers, and has nothing to undo. That `init` puts an empty stack in it
-  is only tested.
-- After any finished edit, even one that followed a fallback, an undo finds the generation that the
-  edit opened. Once the undo is written, the file opens with exactly the cues from before that edit.
-- Two finished undos in a row leave the cues as they were.
+**An edit that stops leaves the show as it was.** If it stops before its header is whole, or puts back
+the header that it replaced, the generation before opens with the cues that it had. That's so whatever has
+become of the new pages, even in a file that was damaged or cut short. You're only told that an edit
+wasn't saved if its header was never written, or has been put back.
 
-The last five assume that a half-written header fails its checksum, and that the disk really holds, and
-keeps, what each command read and wrote. After a disk error it may not, and then an edit can be lost or
-an undo can bring back older cues (see Limits).
+**An edit spares both generations' pages.** It writes only to the header that isn't current and to pages
+that neither header reaches, and never cuts a reached page off the file. It writes to no other file, takes
+just the steps in "The file" below, in that order, and numbers its generation higher than either header's.
 
-No proof covers what a real disk does in a crash, or damage that happens to match a checksum. Apart
-from the choice of generation, the proofs don't rule out a panic or running out of memory.
+**You get the newest generation that passes.** A generation passes if its header, its table and all its
+pages can be read, are all there and match their checksums. Any one changed byte fails a table or data
+page. The file is refused for damage exactly when neither generation passes, and harm to pages that aren't
+a generation's own never keeps it from opening. Whatever the file holds, that choice ends without a panic.
+`list` then prints a line for each cue of that generation, in order.
+
+**Damage isn't passed over in silence.** Each edit that's saved, and each `list` or `verify` that
+finishes, warns of a fallback exactly when a header is damaged or a newer generation was passed over. A
+`verify` that finishes finds the show sound exactly when both generations pass. A page counts as
+unreadable exactly when a read of it failed. `list` and `verify` warn of such pages exactly when there
+are some, even if they then refuse the file, and an edit that meets one can't be saved.
+
+**An undo brings back the cues from before the last edit.** That holds after any finished edit, even one
+that followed a fallback, and two finished undos in a row leave the cues as they were. An undo only ever
+uses a generation that passes. A new file passes under both headers, and has nothing to undo.
+
+**A command locks the show before it reads it,** and checks that it wasn't replaced meanwhile. An edit
+shares its lock with nobody, and keeps it until it has finished writing.
+
+### What the proofs assume
+- The promises about what's found after an edit, an undo or `init` assume that the disk really holds, and
+  keeps, what each command read and wrote. After a disk error it may not, and then an edit can be lost or
+  an undo can bring back older cues (see Limits).
+- They also assume that a half-written header fails its checksum. No proof covers what a real disk does in
+  a crash, or damage that happens to match a checksum.
+- A command sees just what the file holds as long as nothing changes the file while it's being read.
+- Apart from the choice of generation, the proofs don't rule out a panic or running out of memory.
 
 ## What's checked at run time
-- The ranges of numbers, fades and levels, on the command line and in the file, and the order of the
-  cues in the file.
+The ranges of numbers, fades and levels are checked on the command line and in the file, and so is the
+order of the cues in the file.
 
 ## What's only tested
-- That all this adds up to surviving a crash. On a simulated disk, commands meet a kill, a power cut
-  and a disk error at each file operation, and commits meet runs of disk errors and of power cuts that
-  garble torn pages. test/kill.py sends the built program 500 real kills, during single edits and undos,
-  and reads the file for itself.
-- What each command prints past bad sectors: every set of a small show's pages, with errors that last
-  and errors that pass. test/faults.sh gives read errors to the built program.
-- The commands in "Copying a show", which test/copying.py runs as they're shown: on missing, empty and
-  spoiled files, during an edit, with no room to write and past a bad sector. It cuts no power.
-- That a failed write or sync of the show brings only the program's own line. test/faults.sh fails
-  each in turn, and is skipped where strace can't run.
-- What an edit says if the show is removed or replaced: at each file operation on a simulated disk, and
-  at each sync of the built program.
-- That the lock makes commands take turns, so that a reader never sees an edit that's then taken back,
-  and no edit is lost when the show is moved under its lock. Also the notice after a 10-second wait.
-- Reading the command line and sheets, and the wording of what's printed, against plain models and
-  examples. That takes in the counts, the line numbers and which taken number is named. Also the exit
-  codes, except 102 and 141, which are the runtime's.
-- That large listings load again, through files and real pipes (test/sheets.sh).
-- That an edit in one place writes only the pages near it, that free pages are reused, and that pages
-  which a failed sync added to the file are cut off again.
-- That an edit through a link syncs the folder that the file is really in.
-- That a refused command, or an edit that couldn't be saved, doesn't use up the undo.
-- That a file from the first version still opens, and that its last edit can be undone.
+**Surviving a real crash.** On a simulated disk, commands meet a kill, a power cut and a disk error at
+each file operation, and commits meet runs of disk errors and of power cuts that garble torn pages.
+test/kill.py sends the built program 500 real kills, during single edits and undos, and reads the file
+for itself.
+
+**Reading what you type.** Command lines and sheets are compared with plain models and examples, to see
+that they become the right edits or are refused in the right way. So is printing a listing and reading it
+back, which test/sheets.sh does with large shows, through files and real pipes.
+
+**Showing the answer.** Tests check the number, fade and levels on each line of `list`, the words, counts
+and line numbers of each message, and that a warning reaches you. They check the exit codes too, except
+102 and 141, which are the runtime's, and that a command isn't stopped for a reason that isn't given here.
+
+**What's said when the disk fails or the show goes.** Commands meet bad sectors in every set of a small
+show's pages, with errors that last and errors that pass, and the show is removed or replaced at each file
+operation. test/faults.sh gives the built program read errors, fails each write and sync in turn, and takes
+the show away at each sync. It's skipped where strace can't run.
+
+**Taking turns.** Tests show that the lock makes commands take turns, so that a reader never sees an edit
+that's then taken back, and no edit is lost when the show is moved under its lock. They also cover the
+notice after a 10-second wait.
+
+**The commands on this page.** test/readme.py runs every example as it's shown. test/copying.py also runs
+those for copying on missing, empty and spoiled files, during an edit, with no room to write and past a
+bad sector. It cuts no power.
+
+These are only tested too:
+- `init` puts an empty stack in the new file.
+- A refused command, or an edit that couldn't be saved, doesn't use up the undo.
+- An edit in one place writes only the pages near it, and free pages are reused. Pages that a failed
+  sync added to the file are cut off again.
+- An edit through a link syncs the folder that the file is really in.
+- A file from the first version still opens, and its last edit can be undone.
 
 ## Limits
 **After a disk error, copy the show to a sound disk at once, and use the copy.** When a sync has
@@ -332,3 +306,40 @@ There are some smaller things to know:
 - A file of another kind is read whole before it's refused, so a huge one takes as much memory.
 - If closing a file that was only read fails, the runtime adds a notice about lost writes. It can be ignored.
 - An `init` that can't sync its folder fails, but leaves the show, so a second `init` is refused.
+
+## The file
+Pages are 4,096 bytes, numbers are little-endian, and the checksum is CRC-64/XZ.
+
+| Part | Layout |
+|-|-|
+| Pointer | page number (4 bytes), bytes used in that page (4), checksum of that whole page (8) |
+| Header, in pages 0 (A) and 1 (B) | checksum of the rest of the page (8), `CUESTAK1` (8), generation (8), pointer to the table |
+| Table page | pointer to the next table page, or zeros, then up to 255 pointers to data pages |
+| Data page | the next piece of the encoded cue stack |
+
+Each command reads and verifies the whole file, which takes under 0.1 s and 60 MB for 2,000 cues of 512
+channels. An edit then takes these steps:
+1. It syncs whatever earlier runs left, and cuts any unused pages off the end of the file.
+2. If the file lacks a page that a header reaches, it writes a tombstone, and syncs.
+3. It writes its changed data pages and a new table to pages that neither header reaches, and syncs.
+4. It overwrites the header that isn't current, syncs again, and confirms. If that write or sync fails, it
+   tries to put back the header that it replaced.
+
+If the file was cut short, making it longer could make a lost generation pass again. A *tombstone* prevents
+that by replacing that generation's header. It's a header with the same number, whose pointer uses 0 bytes
+of the damaged page, so that it can never pass.
+
+## The code
+| To find | Look in src/ at |
+|-|-|
+| The commands, from what's typed to what's printed | main, command, sheet, request, undo and wording |
+| The cue stack and its edits | cues, selection and levels |
+| The engine's interface, which stores any bytes | store |
+| How the file is locked, read and written | locking, waiting, reading, writer and commit |
+| Which generation opens, and what a commit will write | recovery, plan, split and shadow |
+| The file's format | pages, header and page_table |
+| The proofs of what's found after a commit | guarantees |
+
+A module's tests are beside it. Those in src/scenes/ run whole commands on a simulated machine, with the
+helpers in src/main.tests, and the scripts in test/ run the built program. `stet prove --thorough` and
+`stet test --thorough --scripts` check it all. NOTES.md has the rules that a change has to keep.
