@@ -176,7 +176,8 @@ number that's taken or too large. A `change` with no fade and no level is never 
 
 **A sheet is made whole or not at all.** It's read to its end before the show is opened. Each of its edits
 acts on what the last one left, and the first that's refused refuses them all. With `--replace` it starts
-from no cues, and a show's listed cues then give exactly those cues.
+from no cues, and a show's listed cues then give exactly those cues. Printing the listing and reading it
+back are only tested.
 
 **A confirmed edit is saved.** A command saves at most one generation, which has the whole edit, and
 confirms it only once it's synced. The show then opens with exactly those cues, and no warning. The
@@ -188,14 +189,15 @@ become of the new pages, even in a file that was damaged or cut short. You're on
 wasn't saved if its header was never written, or has been put back.
 
 **An edit spares both generations' pages.** It writes only to the header that isn't current and to pages
-that neither header reaches, and never cuts a reached page off the file. It writes to no other file, takes
-just the steps in "The file" below, in that order, and numbers its generation higher than either header's.
+that neither header reaches, and never cuts a reached page off the file. It writes to no other file, and its
+generation is higher than either header's. It syncs what earlier runs left before it writes anything, and
+then writes only what "The file" below says, each part once the one before it is synced.
 
 **You get the newest generation that passes.** A generation passes if its header, its table and all its
 pages can be read, are all there and match their checksums. Any one changed byte fails a table or data
-page. The file is refused for damage exactly when neither generation passes, and harm to pages that aren't
-a generation's own never keeps it from opening. Whatever the file holds, that choice ends without a panic.
-`list` then prints a line for each cue of that generation, in order.
+page. One that passes still opens, unless a newer one does, whatever becomes of the pages that aren't its
+own. The file is refused for damage exactly when neither passes, and whatever it holds, that choice ends
+without a panic. `list` then prints a line for each cue of the generation that was opened, in order.
 
 **Damage isn't passed over in silence.** Each edit that's saved, and each `list` or `verify` that
 finishes, warns of a fallback exactly when a header is damaged or a newer generation was passed over. A
@@ -230,8 +232,8 @@ test/kill.py sends the built program 500 real kills, during single edits and und
 for itself.
 
 **Reading what you type.** Command lines and sheets are compared with plain models and examples, to see
-that they become the right edits or are refused in the right way. So is printing a listing and reading it
-back, which test/sheets.sh does with large shows, through files and real pipes.
+that they become the right edits or are refused in the right way. test/sheets.sh also loads large listings
+again, through files and real pipes.
 
 **Showing the answer.** Tests check the number, fade and levels on each line of `list`, the words, counts
 and line numbers of each message, and that a warning reaches you. They check the exit codes too, except
