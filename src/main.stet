@@ -7,7 +7,7 @@ import ./commit
 import ./cues { Stack }
 import ./plan
 import ./recovery
-import ./request { Request }
+import ./request { Outcome, Request }
 import ./sheet { Sheet }
 import ./store { Snapshot }
 import ./undo
@@ -122,9 +122,11 @@ fn edit_show(path: Path, wanted: Request) {
   claim if succeeds { store.Editor.commit returned _ }
 
   editor = store.open_to_edit(path)
-  outcome = wanted.outcome(editor.snapshot, stack_in(editor.snapshot))
-  generation = editor.commit(outcome.stack.encode())
-  Console.print(wording.confirmation(outcome.summary, generation))
+
+  // Taking this apart lets a large stack be freed before the commit needs memory of its own.
+  Outcome { stack, summary } = wanted.outcome(editor.snapshot, stack_in(editor.snapshot))
+  generation = editor.commit(stack.encode())
+  Console.print(wording.confirmation(summary, generation))
 }
 
 fn list(path: Path) {
